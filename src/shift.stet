@@ -1,0 +1,73 @@
+// A shift: the blocks painted so far, the advice for the next body, and the totals.
+import ./block { Block, demand }
+import ./paint { Component }
+import ./plant { Body, capacity, purge }
+
+// What is done with a body: it extends the open block, or starts a new one.
+pub type Action = extend | new
+
+// What should be done with a body, named by its reason.
+pub table Advice | action: Action {
+  fits           | :extend
+  first_body     | :new
+  other_color    | :new
+  short_of_paint | :new
+}
+
+// The last block is the open one.
+pub type Shift { pub readonly blocks: List<Block> = [] }
+
+pub fn Shift.new() -> Shift {
+  claim result.blocks.is_empty()
+
+  Shift {}
+}
+
+pub fn Shift.advise(self, body: Body) -> Advice {
+  // Extending is advised exactly when it's safe, so no purge is advised that isn't needed.
+  claim (result.action == :extend)
+    == (@blocks.last() is some(open)
+      and open.color == body.color
+      and every component in Component.all {
+        demand(open.bodies, component) + body.need(component) <= capacity(component)
+      })
+
+  open = @blocks.last() else return :first_body
+  if open.color != body.color { return :other_color }
+  if open.has_paint_for(body) { :fits } else { :short_of_paint }
+}
+
+// A new block is always safe, but extending is only safe when it's advised.
+pub fn Shift.allows(self, body: Body, action: Action) -> Bool {
+  action == :new or @advise(body) == :fits
+}
+
+pub fn Shift.paint(edit self, body: Body, action: Action) {
+  proved require @allows(body, action)
+
+  // The body ends the open block, and the blocks before that stay as they were.
+  spec closed = if action == :new { old @blocks.size } else { old @blocks.size - 1 }
+  claim @blocks.size == closed + 1 and identical(@blocks[..closed], (old @blocks)[..closed])
+  claim @blocks[closed].bodies
+    == if action == :new { [body] } else { (old @blocks)[closed].bodies + [body] }
+
+  match action {
+    :extend => @blocks[@blocks.size - 1].extend(body)
+    :new => @blocks.push(Block.start(body))
+  }
+}
+
+pub fn Shift.body_count(self) -> Int { @blocks.sum(block => block.bodies.size) }
+
+// Every block begins with a purge, including the first.
+pub fn Shift.purges(self) -> Int { @blocks.size }
+
+// Returns the milliliters that have left the canister, going by its levels.
+pub fn Shift.used(self, component: Component) -> Int {
+  // That's the sum of every painted body's needs, plus the purges.
+  claim result
+    == @blocks.sum(block => block.bodies.sum(body => body.need(component)))
+      + @purges() * purge(component)
+
+  @blocks.sum(block => capacity(component) - block.left(component))
+}

@@ -1,0 +1,52 @@
+import ./plant { Color, Model }
+
+fn Shift.follow_advice(edit self, color: Color, model: Model) -> Advice {
+  body = Body { color, model }
+  advice = @advise(body)
+  @paint(body, advice.action)
+  advice
+}
+
+test "the advice gives its reason" {
+  var shift = Shift.new()
+  expect shift.follow_advice(:red, :sedan) == :first_body
+  expect shift.follow_advice(:blue, :van) == :other_color
+  for _ in 0..3 { expect shift.follow_advice(:blue, :van) == :fits }
+  expect shift.follow_advice(:blue, :van) == :short_of_paint
+  expect shift.blocks.map(block => block.bodies.size) == [1, 4, 1]
+}
+
+test "a color that comes back starts another block" {
+  var shift = Shift.new()
+  for color in [Color.red, :blue, :red] { expect shift.follow_advice(color, :suv).action == :new }
+  expect shift.purges() == 3
+}
+
+test "extending is only allowed when it's advised" {
+  var shift = Shift.new()
+  red_van = Body { color: :red, model: :van }
+  expect not shift.allows(red_van, :extend)
+  shift.paint(red_van, :new)
+  expect shift.allows(red_van, :extend) and shift.allows(red_van, :new)
+  expect not shift.allows(Body { color: :blue, model: :van }, :extend)
+  for _ in 0..3 { shift.paint(red_van, :extend) }
+  expect not shift.allows(red_van, :extend)
+}
+
+// Two colors make long blocks likely.
+data Arrival { is_red: Bool, model: Model, wants_new_block: Bool }
+
+test "the totals are the bodies' needs plus the purges" (arrivals: List<Arrival>) {
+  var shift = Shift.new(), purges = 0
+  for arrival in arrivals {
+    body = Body { color: if arrival.is_red { :red } else { :blue }, model: arrival.model }
+    action = if arrival.wants_new_block { Action.new } else { shift.advise(body).action }
+    shift.paint(body, action)
+    if action == :new { purges += 1 }
+  }
+
+  expect shift.body_count() == arrivals.size and shift.purges() == purges
+  expect shift.used(:base) == arrivals.sum(arrival => arrival.model.base) + 300 * purges
+  expect shift.used(:clear) == arrivals.sum(arrival => arrival.model.clear) + 200 * purges
+  expect shift.used(:hardener) == arrivals.sum(arrival => arrival.model.hardener) + 100 * purges
+}
