@@ -1,0 +1,56 @@
+// What the operator types. Case doesn't matter, and a color, a model or a choice may be cut short
+// as long as only one name begins that way.
+import ./plant { Body, Color, Model }
+import ./shift { Action }
+
+// These have to be typed in full, so that a slip of the finger can't end the shift.
+pub type Keyword = summary | help | end
+
+// A line at the prompt for the next body.
+pub type Command = arrival(Body) | keyword(Keyword) | blank
+
+// A line at the prompt that follows the advice.
+pub type Choice = paint(Action) | cancel
+
+// A line that can't be understood.
+pub type Mistake { pub message: Text }
+
+pub fn color_names() -> List<Text> { Color.all.map(color => "{color.name}") }
+pub fn model_names() -> List<Text> { Model.all.map(model => "{model.name}") }
+
+// Returns the position of the name that `word` is, or is short for.
+fn find_name(word: Str, names: [Text], noun: Str) -> Size {
+  if names.find_where(name => name == word) is some(exact) { return exact }
+
+  matches = names.filter(name => name.starts_with(word))
+  if matches.size > 1 {
+    fail Mistake { message: "Which {noun}: {matches.join(" or ")}?" }
+  }
+
+  names.find_where(name => name.starts_with(word))
+    else fail Mistake { message: "Unknown {noun}. The {noun}s are {names.join(", ")}." }
+}
+
+pub fn parse_command(line: Str) -> Command {
+  typed = line.trim().lower_ascii()
+  if typed.is_empty() { return :blank }
+  if Keyword.from_name(typed) is some(keyword) { return :keyword(keyword) }
+
+  [color, model] = typed.words().list()
+    else fail Mistake { message: "Type a color and a model, such as red sedan, or type help." }
+  :arrival(Body {
+    color: Color.all[find_name(color, color_names(), "color")],
+    model: Model.all[find_name(model, model_names(), "model")],
+  })
+}
+
+// A blank line accepts the advice.
+pub fn parse_choice(line: Str, advised: Action) -> Choice {
+  typed = line.trim().lower_ascii()
+  if typed.is_empty() { return :paint(advised) }
+  if "extend".starts_with(typed) { return :paint(:extend) }
+  if "new".starts_with(typed) { return :paint(:new) }
+  if "cancel".starts_with(typed) { return :cancel }
+
+  fail Mistake { message: "This body is still waiting. Type extend, new or cancel." }
+}

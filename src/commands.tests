@@ -1,0 +1,52 @@
+fn arrival(color: Color, model: Model) -> Command { :arrival(Body { color, model }) }
+
+fn complaint(line: Str) -> Text {
+  _ = parse_command(line) catch mistake { return mistake.message }
+  "accepted"
+}
+
+test "every color and model can be typed" {
+  color = each(Color.all)
+  model = each(Model.all)
+  expect parse_command("{color.name} {model.name}") == arrival(color, model)
+}
+
+test "case and spacing don't matter, and names can be cut short" {
+  expect parse_command("  RED \t Sedan ") == arrival(:red, :sedan)
+  expect parse_command("blu v") == arrival(:blue, :van)
+  expect parse_command(" \t") == :blank
+}
+
+test "a name is never guessed" {
+  expect complaint("bl van") == "Which color: black or blue?"
+  expect complaint("red s") == "Which model: sedan or suv?"
+  expect complaint("reddish van")
+    == "Unknown color. The colors are black, blue, gray, green, red, silver, white."
+  expect complaint("red bus")
+    == "Unknown model. The models are coupe, hatchback, pickup, sedan, suv, van."
+}
+
+test "a body is two words" {
+  expect complaint(each("red", "red van van", "é"))
+    == "Type a color and a model, such as red sedan, or type help."
+}
+
+test "keywords are typed in full" {
+  expect parse_command("End ") == :keyword(:end)
+  expect parse_command("summary") == :keyword(:summary)
+  expect parse_command(each("e", "en")) fails Mistake { .. }
+}
+
+test "a choice is the advice unless another is typed" {
+  advised = each(Action.all)
+  expect parse_choice(" ", advised) == :paint(advised)
+  expect parse_choice("e", advised) == :paint(:extend)
+  expect parse_choice("NEW", advised) == :paint(:new)
+  expect parse_choice("cancel", advised) == :cancel
+  expect parse_choice(each("no", "end", "red van"), advised) fails Mistake { .. }
+}
+
+test "any line is understood or refused" (line: Text) {
+  _ = complaint(line)
+  _ = parse_choice(line, :new) catch _ { :cancel }
+}
