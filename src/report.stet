@@ -1,0 +1,101 @@
+// What the console says. No text here ends with a line break.
+import unicode
+import ./block { Block }
+import ./paint { Component }
+import ./plant { Body, Model, capacity, purge }
+import ./commands
+import ./shift { Shift }
+
+fn amounts(milliliters: fn(Component) -> Int) -> Text {
+  Component.all.map(component => "{component.label} {milliliters(component)} mL").join(", ")
+}
+
+fn name(body: Body) -> Text { "{body.color.name} {body.model.name}" }
+
+fn open_block(shift: Shift) -> read Block { shift.blocks.last() else panic("a block is open") }
+
+fn shortages(block: Block, body: Body) -> Text {
+  Component.all
+    .filter(component => block.lacks(body, component))
+    .map(component => {
+      "{component.label} ({block.left(component)} mL left, {body.need(component)} mL needed)"
+    })
+    .join(" and ")
+}
+
+// Says why the advice for this body is what it is.
+fn reason(shift: Shift, body: Body) -> Text {
+  match shift.advise(body) {
+    :fits => "the canister has enough of everything"
+    :first_body => "no block is open"
+    :other_color => "the open block is {open_block(shift).color.name}"
+    :short_of_paint => "the canister is short of {shortages(open_block(shift), body)}"
+  }
+}
+
+pub fn advice(shift: Shift, body: Body) -> Text {
+  action = match shift.advise(body).action {
+    :extend => "EXTEND block {shift.blocks.size}"
+    :new => "start a NEW block"
+  }
+
+  "Advice for the {name(body)}: {action}, as {reason(shift, body)}."
+}
+
+pub fn cannot_extend(shift: Shift, body: Body) -> Text { "Can't extend, as {reason(shift, body)}." }
+
+pub fn override_question() -> Text {
+  "A new block costs a purge of {amounts(purge)}.\nOverride the advice?"
+}
+
+// Describes the shift just after this body was painted.
+pub fn painted(shift: Shift, body: Body) -> Text {
+  block = open_block(shift)
+  """
+    Painted the {name(body)} as body {block.bodies.size} of block {shift.blocks.size}.
+    Canister: {amounts(component => block.left(component))}.
+    """
+}
+
+pub fn not_painted(body: Body) -> Text { "The {name(body)} was not painted." }
+
+fn block_table(shift: Shift) -> Text {
+  var rows: List<List<Text>> = [["Block", "Color", "Bodies"]]
+  for index, block in shift.blocks {
+    rows.push(["{index + 1}", block.color.name, "{block.bodies.size}"])
+  }
+
+  unicode.format_table(rows, [:right, :left, :right])
+}
+
+pub fn summary(shift: Shift) -> Text {
+  var text = "Shift summary\n"
+  if not shift.blocks.is_empty() { text += block_table(shift) }
+  text + """
+    Bodies: {shift.body_count()}
+    Blocks: {shift.blocks.size}
+    Purges: {shift.purges()}
+    Paint used: {amounts(component => shift.used(component))}.
+    """
+}
+
+fn needs_table() -> Text {
+  var rows: List<List<Text>> = [["Model", "Base coat", "Clear coat", "Hardener"]]
+  for model in Model.all {
+    rows.push([model.name, "{model.base} mL", "{model.clear} mL", "{model.hardener} mL"])
+  }
+
+  unicode.format_table(rows, [:left, :right, :right, :right])
+}
+
+pub fn help() -> Text {
+  """
+    Type each body's color and model, such as red sedan. Then press Enter to take
+    the advice, or type extend, new or cancel. Between bodies, summary shows the
+    shift so far, and end shows it and quits.
+    Colors: {commands.color_names().join(", ")}.
+    {needs_table().trim_end()}
+    Full canister: {amounts(capacity)}.
+    Purge: {amounts(purge)}.
+    """
+}

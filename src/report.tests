@@ -1,0 +1,61 @@
+fn red(model: Model) -> Body { Body { color: :red, model } }
+
+fn shift_of(bodies: [Body]) -> Shift {
+  var shift = Shift.new()
+  for body in bodies { shift.paint(body, shift.advise(body).action) }
+  shift
+}
+
+test "the advice names the body, the action and the reason" {
+  expect advice(Shift.new(), red(:van))
+    == "Advice for the red van: start a NEW block, as no block is open."
+
+  shift = shift_of([red(:van)])
+  expect advice(shift, red(:suv))
+    == "Advice for the red suv: EXTEND block 1, as the canister has enough of everything."
+  expect advice(shift, Body { color: :blue, model: :suv })
+    == "Advice for the blue suv: start a NEW block, as the open block is red."
+}
+
+test "each component that's short is named" {
+  expect cannot_extend(shift_of([red(:van); 4]), red(:pickup))
+    == "Can't extend, as the canister is short of base coat (100 mL left, 1300 mL needed)."
+  expect reason(shift_of([red(:sedan); 7]), red(:sedan))
+    == "the canister is short of base coat (700 mL left, 1000 mL needed)"
+      + " and clear coat (500 mL left, 900 mL needed)"
+}
+
+test "a painted body is followed by what remains" {
+  expect painted(shift_of([red(:van), red(:suv)]), red(:suv)) == """
+    Painted the red suv as body 2 of block 1.
+    Canister: base coat 4400 mL, clear coat 4300 mL, hardener 1550 mL.
+    """
+}
+
+test "the summary gives the blocks, the purges and the paint used" {
+  expect summary(shift_of([red(:van), red(:suv), Body { color: :silver, model: :coupe }])) == """
+    Shift summary
+    Block  Color   Bodies
+        1  red          2
+        2  silver       1
+    Bodies: 3
+    Blocks: 2
+    Purges: 2
+    Paint used: base coat 4800 mL, clear coat 3900 mL, hardener 1350 mL.
+    """
+}
+
+test "an empty shift has used nothing" {
+  expect summary(Shift.new()) == """
+    Shift summary
+    Bodies: 0
+    Blocks: 0
+    Purges: 0
+    Paint used: base coat 0 mL, clear coat 0 mL, hardener 0 mL.
+    """
+}
+
+test "help lists the figures" {
+  expect help()
+    .contains("\nvan          1900 mL     1300 mL    450 mL\nFull canister: base coat 8000")
+}
