@@ -1,0 +1,54 @@
+// The conversation with the operator: a body, the advice, a choice, and what remains.
+import ./commands
+import ./operator { Operator }
+import ./plant { Body }
+import ./report
+import ./shift { Action, Shift }
+
+// Asks what to do with the body until the answer is safe. Returns none if it isn't to be painted.
+fn choose_action(edit operator: Operator, shift: Shift, body: Body) -> Action? {
+  claim if succeeds and result is some(action) { shift.allows(body, action) }
+
+  advised = shift.advise(body).action
+  loop {
+    line = try operator.ask("extend, new or cancel [{advised.name}]>")
+    choice = commands.parse_choice(line, advised) catch mistake {
+      Console.print(mistake.message)
+      continue
+    }
+
+    :paint(action) = choice else return none
+    if action == advised { return action }
+    Console.print("The advice can't be overridden.")
+  }
+}
+
+fn handle_arrival(edit operator: Operator, edit shift: Shift, body: Body) {
+  Console.print(report.advice(shift, body))
+  action = choose_action(edit operator, shift, body) else {
+    Console.print(report.not_painted(body))
+    return
+  }
+
+  shift.paint(body, action)
+  Console.print(report.painted(shift, body))
+}
+
+// Takes bodies until the operator ends the shift, or the input ends.
+pub fn run(edit operator: Operator, edit shift: Shift) {
+  Console.print("Type each body's color and model, or help, summary or end.")
+  while operator.ask("body>") is some(line) {
+    command = commands.parse_command(line) catch mistake {
+      Console.print(mistake.message)
+      continue
+    }
+
+    match command {
+      :arrival(body) => handle_arrival(edit operator, edit shift, body)
+      :keyword(:summary) => Console.print(report.summary(shift))
+      :keyword(:help) => Console.print(report.help())
+      :keyword(:end) => return
+      :blank => {}
+    }
+  }
+}
