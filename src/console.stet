@@ -8,6 +8,9 @@ import ./shift { Action, Shift }
 // Asks what to do with the body until the answer is safe. Returns none if it isn't to be painted.
 fn choose_action(edit operator: Operator, shift: Shift, body: Body) -> Action? {
   claim if succeeds and result is some(action) { shift.allows(body, action) }
+  claim if succeeds and result is some(action) and action != shift.advise(body).action {
+    last Operator.confirm returned true
+  }
 
   advised = shift.advise(body).action
   loop {
@@ -19,11 +22,22 @@ fn choose_action(edit operator: Operator, shift: Shift, body: Body) -> Action? {
 
     :paint(action) = choice else return none
     if action == advised { return action }
-    Console.print("The advice can't be overridden.")
+
+    if not shift.allows(body, action) {
+      Console.print(report.cannot_extend(shift, body))
+    } else if operator.confirm(report.override_question()) {
+      return action
+    }
   }
 }
 
 fn handle_arrival(edit operator: Operator, edit shift: Shift, body: Body) {
+  // The advice is only overridden after a yes that was given for this body.
+  claim before Shift.paint(before_painting, painted, action) {
+    painted == body
+      and (action == before_painting.advise(body).action or last Operator.confirm returned true)
+  }
+
   Console.print(report.advice(shift, body))
   action = choose_action(edit operator, shift, body) else {
     Console.print(report.not_painted(body))
@@ -36,6 +50,8 @@ fn handle_arrival(edit operator: Operator, edit shift: Shift, body: Body) {
 
 // Takes bodies until the operator ends the shift, or the input ends.
 pub fn run(edit operator: Operator, edit shift: Shift) {
+  claim never uses Shift.paint except [handle_arrival]
+
   Console.print("Type each body's color and model, or help, summary or end.")
   while operator.ask("body>") is some(line) {
     command = commands.parse_command(line) catch mistake {

@@ -1,5 +1,6 @@
 // These tests run the real main on a simulated machine, with lines on its standard input.
-import server/scenarios { CommandResult, run_command }
+import server/scenarios { run_command }
+import ./plant { Model }
 
 fn with_console(scene: fn()) { scenarios.run(main, autostart: false, scene) }
 
@@ -73,5 +74,111 @@ test "it takes no arguments" with scenarios {
   with_console(() => {
     expect run_command("extra").exit_code == 2
     expect run_command("--help").stdout.contains("usage")
+  })
+}
+
+test "an override is asked about, and costs a purge" with scenarios {
+  with_console(() => {
+    expect transcript(["red van", "", "red van", "new", "maybe", "Yes"]).contains("""
+      extend, new or cancel [extend]>
+      A new block costs a purge of base coat 300 mL, clear coat 200 mL, hardener 100 mL.
+      Override the advice? [y/N]
+      Type yes or no.
+      A new block costs a purge of base coat 300 mL, clear coat 200 mL, hardener 100 mL.
+      Override the advice? [y/N]
+      Painted the red van as body 1 of block 2.
+      Canister: base coat 5800 mL, clear coat 5500 mL, hardener 1950 mL.
+      """)
+  })
+}
+
+test "without a yes, the body goes on waiting" with scenarios {
+  answer = each("no", "")
+  with_console(() => {
+    expect transcript(["red van", "", "red van", "new", answer, ""]).contains("body 2 of block 1")
+    expect transcript(["red van", "", "red van", "new"]).contains("The red van was not painted.")
+  })
+}
+
+test "an unsafe override is refused, and not even asked about" with scenarios {
+  with_console(() => {
+    output = transcript(["red van", "extend", "", "blue van", "extend", "yes", "cancel"])
+    expect output.contains("Can't extend, as no block is open.")
+    expect output.contains("Can't extend, as the open block is red.")
+    expect output.contains("Bodies: 1\n") and not output.contains("Override")
+  })
+}
+
+// What the operator does once the advice is shown.
+type Habit = agrees | tries_to_extend | insists_on_new | backs_down | cancels
+
+// A few bodies in a row that are alike, so that canisters often run short.
+data Batch { is_red: Bool, model: Model, count: BatchSize, habit: Habit }
+type BatchSize = Int where 1 <= it <= 6
+
+// The spec's rules, worked out in whole numbers, with the lines to type along the way.
+data PlainShift {
+  color: Text = "",
+  left: [Int; 3] = [0, 0, 0],
+  used: [Int; 3] = [0, 0, 0],
+  purges: Int = 0,
+  typed: List<Text> = [],
+  levels: List<Text> = [],
+}
+
+fn in_words(amounts: [Int; 3]) -> Text {
+  "base coat {amounts[0]} mL, clear coat {amounts[1]} mL, hardener {amounts[2]} mL."
+}
+
+fn PlainShift.draw(edit self, amounts: [Int; 3]) {
+  for i in 0..3 {
+    @left[i] -= amounts[i]
+    @used[i] += amounts[i]
+    expect @left[i] >= 0
+  }
+}
+
+fn PlainShift.arrive(edit self, color: Str, model: Model, habit: Habit) {
+  needs = [model.base, model.clear, model.hardener]
+  fits = color == @color and [0, 1, 2].all(i => needs[i] <= @left[i])
+  @typed.push("{color} {model.name}")
+  @typed.push(match habit {
+    :agrees => ""
+    :tries_to_extend => if fits { "extend" } else { "extend\nnew" }
+    :insists_on_new => if fits { "new\nyes" } else { "new" }
+    :backs_down => if fits { "new\nno\nextend" } else { "new" }
+    :cancels => "cancel"
+  })
+
+  if habit == :cancels { return }
+  if not fits or habit == :insists_on_new {
+    @color = color
+    @left = [8000, 7000, 2500]
+    @draw([300, 200, 100])
+    @purges += 1
+  }
+
+  @draw(needs)
+  @levels.push("Canister: {in_words(@left)}")
+}
+
+test "a shift matches a plain model" (batches: List<Batch>) with scenarios {
+  var plain = PlainShift {}
+  for batch in batches {
+    color = if batch.is_red { "red" } else { "blue" }
+    for _ in 0..batch.count { plain.arrive(color, batch.model, batch.habit) }
+  }
+
+  with_console(() => {
+    output = transcript(plain.typed.map(line => line[..]))
+    expect output.lines().filter(line => line.starts_with("Canister:")).join("\n")
+      == plain.levels.join("\n")
+    expect output.ends_with("""
+      Bodies: {plain.levels.size}
+      Blocks: {plain.purges}
+      Purges: {plain.purges}
+      Paint used: {in_words(plain.used)}
+
+      """)
   })
 }

@@ -11,3 +11,15 @@ pub fn Operator.ask(edit self, question: Str) -> Text? {
   line = try @input.read_line()
   line.utf8_lossy()
 }
+
+// Returns true only if the operator says yes.
+pub fn Operator.confirm(edit self, question: Str) -> Bool {
+  loop {
+    answer = @ask("{question} [y/N]") else return false
+    match answer.trim().lower_ascii() {
+      "y" | "yes" => return true
+      "" | "n" | "no" => return false
+      else => Console.print("Type yes or no.")
+    }
+  }
+}
