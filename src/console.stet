@@ -1,5 +1,6 @@
 // The conversation with the operator: a body, the advice, a choice, and what remains.
 import ./commands
+import ./completion { body_suggestions, complete_choice, complete_command }
 import ./operator { Operator }
 import ./plant { Body }
 import ./report
@@ -14,7 +15,8 @@ fn choose_action(edit operator: Operator, shift: Shift, body: Body) -> Action? {
 
   advised = shift.advise(body).action
   loop {
-    line = try operator.ask("extend, new or cancel [{advised.name}]>")
+    :text(line) =
+      operator.ask("extend, new or cancel [{advised.name}]>", complete_choice) else return none
     choice = commands.parse_choice(line, advised) catch mistake {
       Console.print(mistake.message)
       continue
@@ -53,7 +55,14 @@ pub fn run(edit operator: Operator, edit shift: Shift) {
   claim never uses Shift.paint except [handle_arrival]
 
   Console.print("Type each body's color and model, or help, summary or end.")
-  while operator.ask("body>") is some(line) {
+  suggestions = body_suggestions()
+  loop {
+    line = match operator.ask("body>", complete_command, suggestions) {
+      :text(typed) => typed
+      :interrupted => continue
+      :eof => return
+    }
+
     command = commands.parse_command(line) catch mistake {
       Console.print(mistake.message)
       continue

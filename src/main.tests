@@ -1,5 +1,6 @@
-// These tests run the real main on a simulated machine, with lines on its standard input.
-import server/scenarios { run_command }
+// These tests run the real main on a simulated machine, with piped lines or at a terminal.
+import extra/tui
+import server/scenarios { HostProcess, becomes_true, run_command, start_command }
 import ./plant { Model }
 
 fn with_console(scene: fn()) { scenarios.run(main, autostart: false, scene) }
@@ -180,5 +181,87 @@ test "a shift matches a plain model" (batches: List<Batch>) with scenarios {
       Paint used: {in_words(plain.used)}
 
       """)
+  })
+}
+
+fn screen(console: HostProcess) -> Text {
+  var pane = tui.Pane.new(80, 24, 0)
+  _ = pane.push(console.terminal_output().bytes)
+  pane.frame(0).text()
+}
+
+// Types the keys, and waits for the screen to end with the text.
+fn press(console: HostProcess, keys: Str, expected: Str) {
+  console.type_text(keys)
+  _ = becomes_true(1s, () => screen(console).trim_end().ends_with(expected))
+  expect screen(console).trim_end().last_bytes(expected.size) == expected
+}
+
+const ctrl_c = "\u{3}"
+const ctrl_d = "\u{4}"
+const right_arrow = "\u{1b}[C"
+
+// Starts the console at a terminal, and paints a red van.
+fn start_with_red_van() -> HostProcess {
+  started = start_command("", has_terminal: true)
+  press(started, "", "body>")
+  press(started, "red van\r", "[new]>")
+  press(started, "\r", "hardener 1950 mL.\nbody>")
+  started
+}
+
+test "colors and models complete as they're typed, and by Tab" with scenarios {
+  with_console(() => {
+    started = start_with_red_van()
+    press(started, "w", "body> white coupe")
+    press(started, "\tp", "body> white pickup")
+    press(started, "{right_arrow}\r", "[new]>")
+    press(started, "\r", "hardener 1900 mL.\nbody>")
+    press(started, "wh\tv\t\r", "[extend]>")
+    expect screen(started).contains("body> white van\nAdvice for the white van")
+    press(started, "\r", "hardener 1450 mL.\nbody>")
+    started.type_text(ctrl_d)
+    expect started.wait_for_exit(1s) == 0
+    expect screen(started).contains("Bodies: 3\n")
+  })
+}
+
+test "at a terminal, only a yes overrides" with scenarios {
+  refusal = each("n\r", "\r", ctrl_c)
+  with_console(() => {
+    started = start_with_red_van()
+    press(started, "red van\r", "[extend]>")
+    press(started, "new\r", "Override the advice? [y/N]")
+    press(started, refusal, "[extend]>")
+    press(started, "new\r", "Override the advice? [y/N]")
+    press(started, "y\r", "body>")
+    expect screen(started).contains("Painted the red van as body 1 of block 2.")
+  })
+}
+
+test "Ctrl-C drops a line or a waiting body, and the shift goes on" with scenarios {
+  with_console(() => {
+    started = start_with_red_van()
+    press(started, "blu", "body> blue coupe")
+    press(started, ctrl_c, "\nbody>")
+    press(started, "red suv\r", "[extend]>")
+    press(started, ctrl_c, "The red suv was not painted.\nbody>")
+  })
+}
+
+test "an Enter that's pressed twice doesn't accept the advice unseen" with scenarios {
+  with_console(() => {
+    started = start_with_red_van()
+    press(started, "blue suv\r\r", "[new]>")
+    press(started, "cancel\r", "The blue suv was not painted.\nbody>")
+  })
+}
+
+test "a terminal that can't edit lines gets plain ones" with scenarios {
+  with_console(() => {
+    started = start_command("TERM=dumb", has_terminal: true)
+    started.type_text("red van\r\rend\r")
+    expect started.wait_for_exit(1s) == 0
+    expect started.terminal_output().contains("Bodies: 1")
   })
 }
