@@ -1,5 +1,7 @@
 import cli
 import io
+import sockets
+import tasks
 import ./console
 import ./operator { Operator }
 import ./report
@@ -11,13 +13,21 @@ data Options {}
 
 Options is cli.Cli
 
-fn main() -> u8 {
-  _ = cli.read<Options>("canister") catch e { return cli.report(e) }
-
+fn run_shift() -> u8 {
   var operator = Operator.new(), shift = Shift.new(), exit_code: u8 = 0
-  console.run(edit operator, edit shift) catch e { exit_code = io.report(1, "canister: {e}") }
+  console.run(edit operator, edit shift) catch e {
+    exit_code = if tasks.is_canceled() { 1 } else { io.report(1, "canister: {e}") }
+  }
 
   // Nothing is saved, so the summary is printed however the shift ended.
   Console.print(report.summary(shift))
+  exit_code
+}
+
+fn main() -> u8 {
+  _ = cli.read<Options>("canister") catch e { return cli.report(e) }
+
+  (exit_code, received) = sockets.until_signal([:int, :term, :hup], 5s, run_shift)
+  if received is some(signal) { Signals.exit_with_signal(signal) }
   exit_code
 }

@@ -265,3 +265,16 @@ test "a terminal that can't edit lines gets plain ones" with scenarios {
     expect started.terminal_output().contains("Bodies: 1")
   })
 }
+
+test "a shift that's stopped by a signal still gets its summary" with scenarios {
+  has_terminal = each(true, false)
+  with_console(() => {
+    started = start_command("", has_terminal: has_terminal)
+    started.type_text(if has_terminal { "red van\rnew\r" } else { "red van\nnew\n" })
+    expect becomes_true(1s, () => started.stdout().contains("Painted"))
+    started.signal(:term)
+    expect started.wait_for_exit(1s) == 143
+    expect started.stdout().contains("Bodies: 1") and not started.stdout().contains("canister:")
+    expect not started.stderr().contains("canister:")
+  })
+}
