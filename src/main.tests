@@ -22,7 +22,7 @@ test "a short shift" with scenarios {
       Painted the red sedan as body 1 of block 1.
       Canister: base coat 6700 mL, clear coat 5900 mL, hardener 2100 mL.
       body>
-      Advice for the red van: EXTEND block 1, as the canister has enough of everything.
+      Advice for the red van: EXTEND block 1, as there is enough paint.
       extend, new or cancel [extend]>
       Painted the red van as body 2 of block 1.
       Canister: base coat 4800 mL, clear coat 4600 mL, hardener 1650 mL.
@@ -82,10 +82,10 @@ test "an override is asked about, and costs a purge" with scenarios {
   with_console(() => {
     expect transcript(["red van", "", "red van", "new", "maybe", "Yes"]).contains("""
       extend, new or cancel [extend]>
-      A new block costs a purge of base coat 300 mL, clear coat 200 mL, hardener 100 mL.
+      A new block purges base coat 300 mL, clear coat 200 mL, hardener 100 mL.
       Override the advice? [y/N]
       Type yes or no.
-      A new block costs a purge of base coat 300 mL, clear coat 200 mL, hardener 100 mL.
+      A new block purges base coat 300 mL, clear coat 200 mL, hardener 100 mL.
       Override the advice? [y/N]
       Painted the red van as body 1 of block 2.
       Canister: base coat 5800 mL, clear coat 5500 mL, hardener 1950 mL.

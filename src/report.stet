@@ -14,22 +14,23 @@ fn name(body: Body) -> Text { "{body.color.name} {body.model.name}" }
 
 fn open_block(shift: Shift) -> read Block { shift.blocks.last() else panic("a block is open") }
 
+// Returns an indented line for each component that is short, each after a line break.
 fn shortages(block: Block, body: Body) -> Text {
   Component.all
     .filter(component => block.lacks(body, component))
     .map(component => {
-      "{component.label} ({block.left(component)} mL left, {body.need(component)} mL needed)"
+      "\n  {component.label}: {block.left(component)} mL left, {body.need(component)} mL needed"
     })
-    .join(" and ")
+    .join("")
 }
 
-// Says why the advice for this body is what it is.
+// Ends a sentence with the reason for this body's advice.
 fn reason(shift: Shift, body: Body) -> Text {
   match shift.advise(body) {
-    :fits => "the canister has enough of everything"
-    :first_body => "no block is open"
-    :other_color => "the open block is {open_block(shift).color.name}"
-    :short_of_paint => "the canister is short of {shortages(open_block(shift), body)}"
+    :fits => "there is enough paint."
+    :first_body => "no block is open."
+    :other_color => "the open block is {open_block(shift).color.name}."
+    :short_of_paint => "the canister is short:{shortages(open_block(shift), body)}"
   }
 }
 
@@ -39,14 +40,12 @@ pub fn advice(shift: Shift, body: Body) -> Text {
     :new => "start a NEW block"
   }
 
-  "Advice for the {name(body)}: {action}, as {reason(shift, body)}."
+  "Advice for the {name(body)}: {action}, as {reason(shift, body)}"
 }
 
-pub fn cannot_extend(shift: Shift, body: Body) -> Text { "Can't extend, as {reason(shift, body)}." }
+pub fn cannot_extend(shift: Shift, body: Body) -> Text { "Can't extend, as {reason(shift, body)}" }
 
-pub fn override_question() -> Text {
-  "A new block costs a purge of {amounts(purge)}.\nOverride the advice?"
-}
+pub fn override_question() -> Text { "A new block purges {amounts(purge)}.\nOverride the advice?" }
 
 // Describes the shift just after this body was painted.
 pub fn painted(shift: Shift, body: Body) -> Text {

@@ -1,3 +1,5 @@
+import ./plant { Color }
+
 fn red(model: Model) -> Body { Body { color: :red, model } }
 
 fn shift_of(bodies: [Body]) -> Shift {
@@ -12,17 +14,19 @@ test "the advice names the body, the action and the reason" {
 
   shift = shift_of([red(:van)])
   expect advice(shift, red(:suv))
-    == "Advice for the red suv: EXTEND block 1, as the canister has enough of everything."
+    == "Advice for the red suv: EXTEND block 1, as there is enough paint."
   expect advice(shift, Body { color: :blue, model: :suv })
     == "Advice for the blue suv: start a NEW block, as the open block is red."
 }
 
 test "each component that's short is named" {
   expect cannot_extend(shift_of([red(:van); 4]), red(:pickup))
-    == "Can't extend, as the canister is short of base coat (100 mL left, 1300 mL needed)."
-  expect reason(shift_of([red(:sedan); 7]), red(:sedan))
-    == "the canister is short of base coat (700 mL left, 1000 mL needed)"
-      + " and clear coat (500 mL left, 900 mL needed)"
+    == "Can't extend, as the canister is short:\n  base coat: 100 mL left, 1300 mL needed"
+  expect reason(shift_of([red(:sedan); 7]), red(:sedan)) == """
+    the canister is short:
+      base coat: 700 mL left, 1000 mL needed
+      clear coat: 500 mL left, 900 mL needed
+    """
 }
 
 test "a painted body is followed by what remains" {
@@ -58,4 +62,12 @@ test "an empty shift has used nothing" {
 test "help lists the figures" {
   expect help()
     .contains("\nvan          1900 mL     1300 mL    450 mL\nFull canister: base coat 8000")
+}
+
+test "every line fits a terminal of 80 columns" {
+  shift = shift_of([Body { color: each(Color.all), model: :sedan }; 7])
+  body = Body { color: each(Color.all), model: each(Model.all) }
+  for text in [advice(shift, body), painted(shift, body), override_question(), help()] {
+    for line in text.lines() { expect line.size <= 80 }
+  }
 }
