@@ -19,3 +19,14 @@
 5. No body is painted in another color than its own.
 6. The console never advises a purge that isn't needed.
 7. The advice is never overridden unless the operator was asked, and said yes.
+
+## Other rules
+- One run is one shift. Nothing is saved, and a body that has been painted can't be taken back.
+- The summary is also printed when the input ends, when it can't be read (exit code 1), and at
+  SIGINT, SIGTERM or SIGHUP. A body that's still waiting for its choice then isn't painted.
+- Case doesn't matter. A color, a model or a choice may be cut short if only one name begins that
+  way, but `summary`, `help` and `end` have to be typed in full.
+- A line that isn't understood is explained and asked for again, and doesn't affect the exit code.
+- Declining an override leaves the body waiting for another choice.
+- At a terminal, an Enter that's pressed before the advice is shown doesn't accept it.
+- Up and Down go through all the colors and models, and not through earlier lines.
