@@ -58,9 +58,10 @@ pub fn Block.extend(edit self, body: Body) {
   proved require body.color == @color and @has_paint_for(body)
   claim @color == old @color and @bodies == old @bodies + [body]
 
+  // The same argument covers each component.
   proof takes_exactly(@bodies, body, :base, @remaining.base)
-  proof takes_exactly(@bodies, body, :clear, @remaining.clear)
-  proof takes_exactly(@bodies, body, :hardener, @remaining.hardener)
+  proof takes_exactly(@bodies, body, :clear, @remaining.clear)        // As above.
+  proof takes_exactly(@bodies, body, :hardener, @remaining.hardener)  // As above.
   @bodies.push(body)
   @remaining -= needs(body)
 }
@@ -70,8 +71,6 @@ proof fn takes_exactly(bodies: [Body], body: Body, component: Component, amount:
   require is_left_by(bodies, component, amount)
   require demand(bodies, component) + body.need(component) <= capacity(component)
   claim is_left_by(bodies + [body], component, amount - F64(body.need(component)))
-
-  prove demand(bodies + [body], component) == demand(bodies, component) + body.need(component)
 
   subtracts_exactly(capacity(component) - demand(bodies, component), body.need(component))
 }
