@@ -30,6 +30,11 @@ pub table purge(component: Component) -> Int {
 }
 
 pub fn Body.need(self, component: Component) -> Int {
+  // Every proof about amounts goes through here, so these tie each one to the model's own figure.
+  claim if component == :base { result == @model.base }
+  claim if component == :clear { result == @model.clear }
+  claim if component == :hardener { result == @model.hardener }
+
   // Every body takes some of each component, and can be painted from a fresh canister.
   claim 0 < result <= capacity(component) - purge(component)
 

@@ -59,9 +59,23 @@ test "an empty shift has used nothing" {
     """
 }
 
+// The proofs hold for any figures, so this is what notices a slip in src/plant.stet's tables.
 test "help lists the figures" {
-  expect help()
-    .contains("\nvan          1900 mL     1300 mL    450 mL\nFull canister: base coat 8000")
+  expect help() == """
+    Type each body's color and model, such as red sedan. Then press Enter to take
+    the advice, or type extend, new or cancel. Between bodies, summary shows the
+    shift so far, and end shows it and quits.
+    Colors: black, blue, gray, green, red, silver, white.
+    Model      Base coat  Clear coat  Hardener
+    coupe         900 mL     1000 mL    300 mL
+    hatchback     800 mL      700 mL    250 mL
+    pickup       1300 mL     1100 mL    500 mL
+    sedan        1000 mL      900 mL    300 mL
+    suv          1400 mL     1200 mL    400 mL
+    van          1900 mL     1300 mL    450 mL
+    Full canister: base coat 8000 mL, clear coat 7000 mL, hardener 2500 mL.
+    Purge: base coat 300 mL, clear coat 200 mL, hardener 100 mL.
+    """
 }
 
 test "every line fits a terminal of 80 columns" {
