@@ -8,6 +8,9 @@ pub type Block {
   pub readonly bodies: List<Body>,
   pub readonly remaining: Paint,
 }
+  // No purge is spent on a block that paints nothing.
+  claim not @bodies.is_empty()
+
   // No body is painted in another color than its own.
   claim every body in @bodies { body.color == @color }
 

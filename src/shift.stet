@@ -17,8 +17,11 @@ pub table Advice | action: Action {
 // The last block is the open one.
 pub type Shift { pub readonly blocks: List<Block> = [] }
 
+// Every body that has been painted, in order.
+pub spec fn Shift.painted(self) -> [Body] { @blocks.flat_map(block => block.bodies) }
+
 pub fn Shift.new() -> Shift {
-  claim result.blocks.is_empty()
+  claim result.blocks.is_empty() and result.purges() == 0
 
   Shift {}
 }
@@ -32,6 +35,10 @@ pub fn Shift.advise(self, body: Body) -> Advice {
         demand(open.bodies, component) + body.need(component) <= capacity(component)
       })
 
+  // The reason that's given is the true one.
+  claim (result == :first_body) == @blocks.is_empty()
+  claim (result == :other_color) == (@blocks.last() is some(open) and open.color != body.color)
+
   open = @blocks.last() else return :first_body
   if open.color != body.color { return :other_color }
   if open.has_paint_for(body) { :fits } else { :short_of_paint }
@@ -39,11 +46,17 @@ pub fn Shift.advise(self, body: Body) -> Advice {
 
 // A new block is always safe, but extending is only safe when it's advised.
 pub fn Shift.allows(self, body: Body, action: Action) -> Bool {
+  claim result == (action == :new or @advise(body).action == :extend)
+
   action == :new or @advise(body) == :fits
 }
 
 pub fn Shift.paint(edit self, body: Body, action: Action) {
   proved require @allows(body, action)
+
+  // The body is counted once, and costs a purge only if it starts a block.
+  claim @painted() == (old self).painted() + [body]
+  claim @purges() == (old self).purges() + if action == :new { 1 } else { 0 }
 
   // The body ends the open block, and the blocks before that stay as they were.
   spec closed = if action == :new { old @blocks.size } else { old @blocks.size - 1 }
@@ -57,7 +70,11 @@ pub fn Shift.paint(edit self, body: Body, action: Action) {
   }
 }
 
-pub fn Shift.body_count(self) -> Int { @blocks.sum(block => block.bodies.size) }
+pub fn Shift.body_count(self) -> Int {
+  claim result == @painted().size
+
+  @blocks.sum(block => block.bodies.size)
+}
 
 // Every block begins with a purge, including the first.
 pub fn Shift.purges(self) -> Int { @blocks.size }
@@ -65,9 +82,7 @@ pub fn Shift.purges(self) -> Int { @blocks.size }
 // Returns the milliliters that have left the canister, going by its levels.
 pub fn Shift.used(self, component: Component) -> Int {
   // That's the sum of every painted body's needs, plus the purges.
-  claim result
-    == @blocks.sum(block => block.bodies.sum(body => body.need(component)))
-      + @purges() * purge(component)
+  claim result == @painted().sum(body => body.need(component)) + @purges() * purge(component)
 
   @blocks.sum(block => capacity(component) - block.left(component))
 }
