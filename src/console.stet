@@ -6,12 +6,41 @@ import ./plant { Body }
 import ./report
 import ./shift { Action, Shift }
 
+// True once the operator has taken the advice, confirmed an override or canceled.
+spec fn is_settled(advised: Action) -> Bool {
+  commands.parse_choice returned :cancel
+    or (any commands.parse_choice returned choice { choice == :paint(advised) })
+    or Operator.confirm returned true
+}
+
 // Asks what to do with the body until the answer is safe. Returns none if it isn't to be painted.
 fn choose_action(edit operator: Operator, shift: Shift, body: Body) -> Action? {
   claim if succeeds and result is some(action) { shift.allows(body, action) }
   claim if succeeds and result is some(action) and action != shift.advise(body).action {
     last Operator.confirm returned true
   }
+
+  // What's done is what the operator chose last, and a body is only dropped at their word.
+  claim if succeeds and result is some(action) {
+    last commands.parse_choice returned :paint(action)
+  }
+
+  claim if succeeds and result is none {
+    last commands.parse_choice returned :cancel or last Operator.ask returned :interrupted | :eof
+  }
+
+  claim if fails { Operator.ask failed _ or Operator.confirm failed _ }
+
+  // Each line typed is read as a choice, and once one settles it, nothing more is asked.
+  claim before commands.parse_choice(line, default) {
+    default == shift.advise(body).action
+      and last Operator.ask returned :text(typed)
+      and typed == line
+  }
+
+  claim before Operator.ask { Operator.ask.calls.size == commands.parse_choice.calls.size }
+  claim before Operator.ask { not is_settled(shift.advise(body).action) }
+  claim before Operator.confirm { not is_settled(shift.advise(body).action) }
 
   advised = shift.advise(body).action
   loop {
@@ -39,6 +68,24 @@ fn handle_arrival(edit operator: Operator, edit shift: Shift, body: Body) {
     painted == body
       and (action == before_painting.advise(body).action or last Operator.confirm returned true)
   }
+
+  // A body that's accepted is painted exactly once, in the way that was chosen. Any other leaves
+  // the shift as it was.
+  claim choose_action.calls.size == 1
+  claim before choose_action(_, asked_of, asked_about) {
+    identical(asked_of, old shift) and asked_about == body
+  }
+
+  claim every choose_action returned chosen {
+    if chosen is some(action) {
+      shift.painted() == (old shift).painted() + [body]
+        and shift.purges() == (old shift).purges() + if action == :new { 1 } else { 0 }
+    } else {
+      identical(shift, old shift)
+    }
+  }
+
+  claim if fails { identical(shift, old shift) }
 
   Console.print(report.advice(shift, body))
   action = choose_action(edit operator, shift, body) else {
