@@ -6,6 +6,34 @@ import ./plant { Body }
 import ./report
 import ./shift { Action, Shift }
 
+// The bodies that the operator has typed, in order.
+spec fn arrivals() -> [Body] {
+  commands.parse_command.calls.filter_map(call => if call.result is some(:arrival(body)) {
+    body
+  } else {
+    none
+  })
+}
+
+// What was chosen for each of them. It's none for a body that was canceled, or left waiting.
+spec fn choices() -> [Action?] { choose_action.calls.map(call => call.result else none) }
+
+// Those of the bodies for which an action was chosen.
+spec fn accepted(bodies: [Body], actions: [Action?]) -> [Body] {
+  body = bodies.last() else return []
+  action = actions.last() else return []
+  earlier = accepted(bodies[..bodies.size - 1], actions[..actions.size - 1])
+  if action is none { earlier } else { earlier + [body] }
+}
+
+// True if the shift has just the bodies that the operator has accepted, each once and in order,
+// and a purge for each new block that they chose.
+pub spec fn is_as_chosen(shift: Shift) -> Bool {
+  arrivals().size == choices().size
+    and shift.painted() == accepted(arrivals(), choices())
+    and shift.purges() == choices().count(action => action == :new)
+}
+
 // True once the operator has taken the advice, confirmed an override or canceled.
 spec fn is_settled(advised: Action) -> Bool {
   commands.parse_choice returned :cancel
@@ -69,20 +97,19 @@ fn handle_arrival(edit operator: Operator, edit shift: Shift, body: Body) {
       and (action == before_painting.advise(body).action or last Operator.confirm returned true)
   }
 
-  // A body that's accepted is painted exactly once, in the way that was chosen. Any other leaves
-  // the shift as it was.
-  claim choose_action.calls.size == 1
+  // The operator is asked about this body once.
+  claim choices().size == 1
   claim before choose_action(_, asked_of, asked_about) {
     identical(asked_of, old shift) and asked_about == body
   }
 
-  claim every choose_action returned chosen {
-    if chosen is some(action) {
-      shift.painted() == (old shift).painted() + [body]
-        and shift.purges() == (old shift).purges() + if action == :new { 1 } else { 0 }
-    } else {
-      identical(shift, old shift)
-    }
+  // A body that's accepted is painted exactly once, in the way that was chosen. Any other leaves
+  // the shift as it was.
+  claim if choices()[0] is some(action) {
+    shift.painted() == (old shift).painted() + [body]
+      and shift.purges() == (old shift).purges() + if action == :new { 1 } else { 0 }
+  } else {
+    identical(shift, old shift)
   }
 
   claim if fails { identical(shift, old shift) }
@@ -99,11 +126,20 @@ fn handle_arrival(edit operator: Operator, edit shift: Shift, body: Body) {
 
 // Takes bodies until the operator ends the shift, or the input ends.
 pub fn run(edit operator: Operator, edit shift: Shift) {
+  proved require shift.blocks.is_empty()
   claim never uses Shift.paint except [handle_arrival]
+  claim before commands.parse_command(line) {
+    last Operator.ask returned :text(typed) and typed == line
+  }
+
+  // This holds even if reading fails, or a signal cancels it.
+  claim is_as_chosen(shift)
 
   Console.print("Type each body's color and model, or help, summary or end.")
   suggestions = body_suggestions()
   loop {
+    invariant is_as_chosen(shift)
+
     line = match operator.ask("body>", complete_command, suggestions) {
       :text(typed) => typed
       :interrupted => continue

@@ -7,6 +7,9 @@ import ./operator { Operator }
 import ./report
 import ./shift { Shift }
 
+// Every summary counts just what the operator chose.
+claim before report.summary(shift) { console.is_as_chosen(shift) }
+
 // Advises, for each body that arrives, whether to extend the open color block or start a new one.
 // Type help at its prompt for more.
 data Options {}
@@ -14,6 +17,12 @@ data Options {}
 Options is cli.Cli
 
 fn run_shift() -> u8 {
+  // However the conversation ends, a summary is printed after it.
+  claim succeeds
+  claim last report.summary returned summary and Console.print(summary) called
+  claim after console.run returned _ { report.summary called }
+  claim after console.run failed _ { report.summary called }
+
   var operator = Operator.new(), shift = Shift.new(), exit_code: u8 = 0
   console.run(edit operator, edit shift) catch e {
     exit_code = if tasks.is_canceled() { 1 } else { io.report(1, "canister: {e}") }
