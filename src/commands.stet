@@ -46,6 +46,16 @@ pub fn parse_command(line: Str) -> Command {
 
 // A blank line accepts the advice.
 pub fn parse_choice(line: Str, advised: Action) -> Choice {
+  // Any other choice has to be named, by its whole name or the start of it.
+  spec word = line.trim().lower_ascii()
+  claim if word.is_empty() { succeeds and result == :paint(advised) }
+  claim if succeeds and not word.is_empty() {
+    match result {
+      :paint(action) => action.name.starts_with(word)
+      :cancel => "cancel".starts_with(word)
+    }
+  }
+
   typed = line.trim().lower_ascii()
   if typed.is_empty() { return :paint(advised) }
   if "extend".starts_with(typed) { return :paint(:extend) }

@@ -5,6 +5,9 @@ fn complaint(line: Str) -> Text {
   "accepted"
 }
 
+// Returns each way to cut the name short.
+fn short_forms(name: Str) -> List<Text> { List.filled_by(name.size - 1, at => "{name[..at + 1]}") }
+
 test "every color and model can be typed" {
   color = each(Color.all)
   model = each(Model.all)
@@ -26,6 +29,28 @@ test "a name is never guessed" {
     == "Unknown model. The models are coupe, hatchback, pickup, sedan, suv, van."
 }
 
+test "every short form means its own name, unless two names share it" {
+  for color in Color.all {
+    for short in short_forms(color.name) {
+      if short is "b" | "bl" | "g" | "gr" {
+        expect complaint("{short} van").starts_with("Which color")
+      } else {
+        expect parse_command("{short} van") == arrival(color, :van)
+      }
+    }
+  }
+
+  for model in Model.all {
+    for short in short_forms(model.name) {
+      if short == "s" {
+        expect complaint("red {short}").starts_with("Which model")
+      } else {
+        expect parse_command("red {short}") == arrival(:red, model)
+      }
+    }
+  }
+}
+
 test "a body is two words" {
   expect complaint(each("red", "red van van", "é"))
     == "Type a color and a model, such as red sedan, or type help."
@@ -34,15 +59,21 @@ test "a body is two words" {
 test "keywords are typed in full" {
   expect parse_command("End ") == :keyword(:end)
   expect parse_command("summary") == :keyword(:summary)
-  expect parse_command(each("e", "en")) fails Mistake { .. }
+  expect parse_command("HELP") == :keyword(:help)
+  for keyword in Keyword.all {
+    for short in short_forms(keyword.name) { expect parse_command(short) fails Mistake { .. } }
+  }
 }
 
 test "a choice is the advice unless another is typed" {
   advised = each(Action.all)
   expect parse_choice(" ", advised) == :paint(advised)
-  expect parse_choice("e", advised) == :paint(:extend)
+  expect parse_choice("extend", advised) == :paint(:extend)
   expect parse_choice("NEW", advised) == :paint(:new)
   expect parse_choice("cancel", advised) == :cancel
+  for short in short_forms("extend") { expect parse_choice(short, advised) == :paint(:extend) }
+  for short in short_forms("new") { expect parse_choice(short, advised) == :paint(:new) }
+  for short in short_forms("cancel") { expect parse_choice(short, advised) == :cancel }
   expect parse_choice(each("no", "end", "red van"), advised) fails Mistake { .. }
 }
 

@@ -43,6 +43,15 @@ pub fn Operator.ask(
 
 // Returns true only if the operator says yes.
 pub fn Operator.confirm(edit self, question: Str) -> Bool {
+  claim if succeeds and result {
+    prompt.confirm returned true
+      or (last Operator.ask_plainly returned some(answer)
+        and answer.trim().lower_ascii() is "y" | "yes")
+  }
+
+  // At a terminal, Enter alone is a no.
+  claim before prompt.confirm(_, default) { default == false }
+
   if @has_editor {
     return terminal.prompt(screen => with screen_io.ScreenIo = screen {
       prompt.confirm(question, false) catch screen_io.Interrupted(_) { false }
