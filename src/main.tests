@@ -1,7 +1,8 @@
 // These tests run the real main on a simulated machine, with piped lines or at a terminal.
 import extra/tui
 import server/scenarios { HostProcess, becomes_true, run_command, start_command }
-import ./plant { Model }
+import ./plain_shift { Habit, PlainShift }
+import ./plant { Color, Model }
 
 fn with_console(scene: fn()) { scenarios.run(main, autostart: false, scene) }
 
@@ -110,78 +111,48 @@ test "an unsafe override is refused, and not even asked about" with scenarios {
   })
 }
 
-// What the operator does once the advice is shown.
-type Habit = agrees | tries_to_extend | insists_on_new | backs_down | cancels
+// Ends the shift, and expects the console to print just what the plain model did.
+fn check_against(take plain: PlainShift) {
+  plain.summarize("end")
+  with_console(() => {
+    expect transcript(plain.typed.map(line => line[..])) == plain.printed.join("\n") + "\n"
+  })
+}
 
 // A few bodies in a row that are alike, so that canisters often run short.
-data Batch { is_red: Bool, model: Model, count: BatchSize, habit: Habit }
+data Batch { new_color: Color?, model: Model, count: BatchSize, habit: Habit, has_summary: Bool }
 type BatchSize = Int where 1 <= it <= 6
 
-// The spec's rules, worked out in whole numbers, with the lines to type along the way.
-data PlainShift {
-  color: Text = "",
-  left: [Int; 3] = [0, 0, 0],
-  used: [Int; 3] = [0, 0, 0],
-  purges: Int = 0,
-  typed: List<Text> = [],
-  levels: List<Text> = [],
-}
-
-fn in_words(amounts: [Int; 3]) -> Text {
-  "base coat {amounts[0]} mL, clear coat {amounts[1]} mL, hardener {amounts[2]} mL."
-}
-
-fn PlainShift.draw(edit self, amounts: [Int; 3]) {
-  for i in 0..3 {
-    @left[i] -= amounts[i]
-    @used[i] += amounts[i]
-    expect @left[i] >= 0
-  }
-}
-
-fn PlainShift.arrive(edit self, color: Str, model: Model, habit: Habit) {
-  needs = [model.base, model.clear, model.hardener]
-  fits = color == @color and [0, 1, 2].all(i => needs[i] <= @left[i])
-  @typed.push("{color} {model.name}")
-  @typed.push(match habit {
-    :agrees => ""
-    :tries_to_extend => if fits { "extend" } else { "extend\nnew" }
-    :insists_on_new => if fits { "new\nyes" } else { "new" }
-    :backs_down => if fits { "new\nno\nextend" } else { "new" }
-    :cancels => "cancel"
-  })
-
-  if habit == :cancels { return }
-  if not fits or habit == :insists_on_new {
-    @color = color
-    @left = [8000, 7000, 2500]
-    @draw([300, 200, 100])
-    @purges += 1
-  }
-
-  @draw(needs)
-  @levels.push("Canister: {in_words(@left)}")
-}
-
 test "a shift matches a plain model" (batches: List<Batch>) with scenarios {
-  var plain = PlainShift {}
+  var plain = PlainShift.new(), color = Color.red
   for batch in batches {
-    color = if batch.is_red { "red" } else { "blue" }
-    for _ in 0..batch.count { plain.arrive(color, batch.model, batch.habit) }
+    color = batch.new_color else color
+    for _ in 0..batch.count { plain.arrive(color.name, batch.model, batch.habit) }
+    if batch.has_summary { plain.summarize("summary") }
   }
 
-  with_console(() => {
-    output = transcript(plain.typed.map(line => line[..]))
-    expect output.lines().filter(line => line.starts_with("Canister:")).join("\n")
-      == plain.levels.join("\n")
-    expect output.ends_with("""
-      Bodies: {plain.levels.size}
-      Blocks: {plain.purges}
-      Purges: {plain.purges}
-      Paint used: {in_words(plain.used)}
+  check_against(plain)
+}
 
-      """)
-  })
+// This reaches each kind of shortage on every run, which generated shifts may not.
+test "a long shift with every pair of models matches the plain model" with scenarios {
+  habit = each(Habit.all)
+  var plain = PlainShift.new()
+  for index, first in Model.all {
+    for offset, second in Model.all {
+      color = Color.all[(index + offset) % Color.all.size].name
+      for _ in 0..4 { plain.arrive(color, first, :agrees) }
+      for _ in 0..5 { plain.arrive(color, second, habit) }
+    }
+  }
+
+  if habit == :agrees {
+    for label in ["base coat", "clear coat", "hardener"] {
+      expect plain.printed.any(line => line.contains("short:\n  {label}"))
+    }
+  }
+
+  check_against(plain)
 }
 
 fn screen(console: HostProcess) -> Text {
