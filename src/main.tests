@@ -1,6 +1,8 @@
 // These tests run the real main on a simulated machine, with piped lines or at a terminal.
+import system { FakeLog, FakeStdout }
+import unix { FakeTerminal, SignalKind }
 import extra/tui
-import server/scenarios { HostProcess, becomes_true, run_command, start_command }
+import server/scenarios { HostProcess, becomes_true, run_command, start_command, wait }
 import ./plain_shift { Habit, PlainShift }
 import ./plant { Color, Model }
 
@@ -198,7 +200,7 @@ test "colors and models complete as they're typed, and by Tab" with scenarios {
 }
 
 test "at a terminal, only a yes overrides" with scenarios {
-  refusal = each("n\r", "\r", ctrl_c)
+  refusal = each("n\r", "\r", ctrl_c, ctrl_d)
   with_console(() => {
     started = start_with_red_van()
     press(started, "red van\r", "[extend]>")
@@ -220,6 +222,17 @@ test "Ctrl-C drops a line or a waiting body, and the shift goes on" with scenari
   })
 }
 
+test "Ctrl-D drops a waiting body, and a second one ends the shift" with scenarios {
+  with_console(() => {
+    started = start_with_red_van()
+    press(started, "red suv\r", "[extend]>")
+    press(started, ctrl_d, "The red suv was not painted.\nbody>")
+    started.type_text(ctrl_d)
+    expect started.wait_for_exit(1s) == 0
+    expect screen(started).contains(one_van_summary.trim_end())
+  })
+}
+
 test "an Enter that's pressed twice doesn't accept the advice unseen" with scenarios {
   with_console(() => {
     started = start_with_red_van()
@@ -237,15 +250,100 @@ test "a terminal that can't edit lines gets plain ones" with scenarios {
   })
 }
 
-test "a shift that's stopped by a signal still gets its summary" with scenarios {
-  has_terminal = each(true, false)
+// Where the conversation is when the shift is cut short, after one red van has been painted. In the
+// half-typed cases, an Enter would paint a second one.
+table Stage           | keys: Str         | prompt: Str {
+  between_bodies      | ""                | "body>"
+  at_the_choice       | "red van\n"       | "[extend]>"
+  choice_half_typed   | "red van\next"    | "[extend]>"
+  at_the_override     | "red van\nnew\n"  | "[y/N]"
+  override_half_typed | "red van\nnew\ny" | "[y/N]"
+}
+
+const one_van_summary = """
+  Shift summary
+  Block  Color  Bodies
+      1  red         1
+  Bodies: 1
+  Blocks: 1
+  Purges: 1
+  Paint used: base coat 2200 mL, clear coat 1500 mL, hardener 550 mL.
+
+  """
+
+fn expect_one_van(output: Str) {
+  expect output.ends_with(one_van_summary)
+  expect output.count("Painted") == 1 and output.count("Shift summary") == 1
+}
+
+type Keyboard = line_editor | dumb_terminal | pipe
+
+test "at a signal, the summary is printed and a waiting body isn't painted" with scenarios {
+  (signal, exit_code) = each((SignalKind.hup, 129), (SignalKind.int, 130), (SignalKind.term, 143))
+  stage = each(Stage.all)
+  keyboard = each(Keyboard.all)
   with_console(() => {
-    started = start_command("", has_terminal: has_terminal)
-    started.type_text(if has_terminal { "red van\rnew\r" } else { "red van\nnew\n" })
-    expect becomes_true(1s, () => started.stdout().contains("Painted"))
-    started.signal(:term)
-    expect started.wait_for_exit(1s) == 143
-    expect started.stdout().contains("Bodies: 1") and not started.stdout().contains("canister:")
+    started = start_command(
+      if keyboard == :dumb_terminal { "TERM=dumb" } else { "" },
+      has_piped_output: keyboard != :pipe,
+      has_terminal: keyboard != :pipe,
+    )
+    keys = "red van\nnew\n{stage.keys}"
+    started.type_text(if keyboard == :pipe { keys } else { keys.replace("\n", "\r") })
+    wait(1s)
+    shown = if keyboard == :line_editor { screen(started) } else { started.stdout() }
+    expect (shown.trim_end().lines().last() else "").contains(stage.prompt)
+
+    started.signal(signal)
+    expect started.wait_for_exit(1s) == exit_code
+    expect_one_van(started.stdout())
     expect not started.stderr().contains("canister:")
+    expect not started.terminal_output().contains("canister:")
   })
+}
+
+test "at the end of input, only a body whose last line accepts it is painted" with scenarios {
+  stage = each(Stage.all)
+  with_console(() => {
+    ran = run_command("", input: "red van\n\n{stage.keys}")
+    expect ran.exit_code == 0 and ran.stderr == ""
+    match stage {
+      :between_bodies | :at_the_choice | :at_the_override => expect_one_van(ran.stdout)
+      // A last line counts without its line break.
+      :choice_half_typed => expect ran.stdout.contains("Bodies: 2\nBlocks: 1\n")
+      :override_half_typed => expect ran.stdout.contains("Bodies: 2\nBlocks: 2\n")
+    }
+  })
+}
+
+// Standard input that fails where it would have ended.
+shared type BrokenInput { unread: List<u8> }
+
+BrokenInput is Stdin {
+  fn read(edit self, _max_bytes: Int) -> Stdin.read {
+    if @unread.is_empty() { :failed(:other) } else { :ok([@unread.remove(0)]) }
+  }
+
+  fn read_into(edit self, edit into: [u8]) -> Stdin.read_into {
+    if @unread.is_empty() { return :failed(:other) }
+    into[0] = @unread.remove(0)
+    :ok(1)
+  }
+
+  fn open_file(self) -> Stdin.open_file { :stream }
+  fn stat_file(self) -> Stdin.stat_file { :stream }
+}
+
+test "if the input can't be read, the summary is printed and a waiting body isn't painted"
+    with Stdin = BrokenInput { unread: [] },
+      Terminal = FakeTerminal { attached: false },
+      Console, Stdout = FakeStdout.new(),
+      Log = FakeLog.new() {
+  stage = each(Stage.all)
+  Stdin.unread = copy "red van\n\n{stage.keys}".bytes
+  expect run_shift() == 1
+  output = Stdout.out.utf8_lossy()
+  expect output.ends_with("{stage.prompt}\n{one_van_summary}")
+  expect_one_van(output)
+  expect Log.lines == [`canister: "standard input": the system reported an error`]
 }
