@@ -241,10 +241,23 @@ test "an Enter that's pressed twice doesn't accept the advice unseen" with scena
   })
 }
 
+test "a terminal that can't edit lines ignores an early Enter too" with scenarios {
+  with_console(() => {
+    started = start_command("TERM=dumb", has_terminal: true)
+    started.type_text("blue suv\r\r\r")
+    wait(1s)
+    expect started.stdout().trim_end().ends_with("[new]>")
+    started.type_text("\r")
+    expect becomes_true(1s, () => started.stdout().contains("Painted the blue suv"))
+  })
+}
+
 test "a terminal that can't edit lines gets plain ones" with scenarios {
   with_console(() => {
     started = start_command("TERM=dumb", has_terminal: true)
-    started.type_text("red van\r\rend\r")
+    started.type_text("red van\r")
+    wait(1s)
+    started.type_text("\rend\r")
     expect started.wait_for_exit(1s) == 0
     expect started.terminal_output().contains("Bodies: 1")
   })

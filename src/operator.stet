@@ -5,16 +5,29 @@ import terminal
 import extra/prompt { LineResult }
 import extra/term_ui { Completions }
 
-pub type Operator { input: io.Reader, has_editor: Bool }
+// Nobody reads a question and answers it this quickly.
+const reaction_time = 100ms
+
+pub type Operator { input: io.Reader, is_at_terminal: Bool, has_editor: Bool }
 
 pub fn Operator.new() -> Operator {
-  Operator { input: io.stdin(), has_editor: Terminal.is_terminal(:input) }
+  is_at_terminal = Terminal.is_terminal(:input)
+  Operator { input: io.stdin(), is_at_terminal, has_editor: is_at_terminal }
+}
+
+// As in the line editor, an Enter that was pressed twice mustn't answer an unseen question.
+fn Operator.read_past_stray_enters(edit self) -> List<u8>? {
+  asked_at = Clock.monotonic()
+  loop {
+    line = try @input.read_line()
+    if not line.is_empty() or Clock.monotonic() - asked_at >= reaction_time { return line }
+  }
 }
 
 // Prints the question as a line, and reads a line. Returns none at the end of input.
 fn Operator.ask_plainly(edit self, question: Str) -> Text? {
   Console.print(question)
-  line = try @input.read_line()
+  line = try if @is_at_terminal { @read_past_stray_enters() } else { @input.read_line() }
   line.utf8_lossy()
 }
 
