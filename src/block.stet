@@ -11,6 +11,9 @@ pub type Block {
   // No purge is spent on a block that paints nothing.
   claim not @bodies.is_empty()
 
+  // Each body takes some paint, so counting the bodies can't overflow.
+  claim @bodies.size <= capacity(:base)
+
   // No body is painted in another color than its own.
   claim every body in @bodies { body.color == @color }
 
@@ -87,6 +90,7 @@ proof fn subtracts_exactly(a: Int, b: Int) {
 pub fn Block.left(self, component: Component) -> Int {
   claim result == capacity(component) - demand(@bodies, component)
   claim 0 <= result <= capacity(component)
+  claim never panics
 
   @remaining.amount(component).to_int() else panic("a canister holds a finite amount")
 }

@@ -1,3 +1,6 @@
+// Nothing is saved, so a panic would lose the shift's summary.
+must only panic explicitly
+
 import cli
 import io
 import sockets

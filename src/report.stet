@@ -12,7 +12,11 @@ fn amounts(milliliters: fn(Component) -> Int) -> Text {
 
 fn name(body: Body) -> Text { "{body.color.name} {body.model.name}" }
 
-fn open_block(shift: Shift) -> read Block { shift.blocks.last() else panic("a block is open") }
+fn open_block(shift: Shift) -> read Block {
+  proved require not shift.blocks.is_empty()
+
+  shift.blocks[shift.blocks.size - 1]
+}
 
 // Returns an indented line for each component that is short, each after a line break.
 fn shortages(block: Block, body: Body) -> Text {
@@ -49,6 +53,8 @@ pub fn override_question() -> Text { "A new block purges {amounts(purge)}.\nOver
 
 // Describes the shift just after this body was painted.
 pub fn painted(shift: Shift, body: Body) -> Text {
+  proved require not shift.blocks.is_empty()
+
   block = open_block(shift)
   """
     Painted the {name(body)} as body {block.bodies.size} of block {shift.blocks.size}.

@@ -73,6 +73,7 @@ pub fn Shift.paint(edit self, body: Body, action: Action) {
 pub fn Shift.body_count(self) -> Int {
   claim result == @painted().size
 
+  proof sum_bounds(@blocks, block => block.bodies.size, 1, capacity(:base))
   @blocks.sum(block => block.bodies.size)
 }
 
