@@ -8,10 +8,9 @@ import ./shift { Action, Shift }
 
 // The bodies that the operator has typed, in order.
 spec fn arrivals() -> [Body] {
-  commands.parse_command.calls.filter_map(call => if call.result is some(:arrival(body)) {
-    body
-  } else {
-    none
+  commands.parse_command.calls.filter_map(call => match call.result {
+    some(:arrival(body)) => body
+    else => none
   })
 }
 
@@ -131,6 +130,13 @@ pub fn run(edit operator: Operator, edit shift: Shift) {
   claim before commands.parse_command(line) {
     last Operator.ask returned :text(typed) and typed == line
   }
+
+  // The shift goes on until the operator or the input ends it.
+  claim if succeeds {
+    last commands.parse_command returned :keyword(:end) or last Operator.ask returned :eof
+  }
+
+  claim if fails { Operator.ask failed _ or Operator.confirm failed _ }
 
   // This holds even if reading fails, or a signal cancels it.
   claim is_as_chosen(shift)

@@ -54,13 +54,16 @@ pub fn Operator.ask(
   :text(@ask_plainly(question) else return :eof)
 }
 
+// True if the operator has said yes, in the line editor or as the latest plain line.
+spec fn said_yes() -> Bool {
+  prompt.confirm returned true
+    or (last Operator.ask_plainly returned some(answer)
+      and answer.trim().lower_ascii() is "y" | "yes")
+}
+
 // Returns true only if the operator says yes.
 pub fn Operator.confirm(edit self, question: Str) -> Bool {
-  claim if succeeds and result {
-    prompt.confirm returned true
-      or (last Operator.ask_plainly returned some(answer)
-        and answer.trim().lower_ascii() is "y" | "yes")
-  }
+  claim if succeeds { result == said_yes() }
 
   // At a terminal, Enter alone is a no.
   claim before prompt.confirm(_, default) { default == false }
