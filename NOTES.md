@@ -19,6 +19,7 @@
 5. No body is painted in another color than its own.
 6. The console never advises a purge that isn't needed.
 7. The advice is never overridden unless the operator was asked, and said yes.
+8. A body that the operator accepts is painted exactly once. Any other leaves the shift as it was.
 
 ## Other rules
 - One run is one shift. Nothing is saved, and a body that has been painted can't be taken back.
@@ -28,5 +29,9 @@
   way, but `summary`, `help` and `end` have to be typed in full.
 - A line that isn't understood is explained and asked for again, and doesn't affect the exit code.
 - Declining an override leaves the body waiting for another choice.
-- At a terminal, an Enter that's pressed before the advice is shown doesn't accept it.
+- At a terminal, an Enter that's pressed before the advice is shown, or within about a tenth of a
+  second of it, doesn't accept it.
+- A terminal that can't edit lines (`TERM=dumb`) gets plain ones. There Ctrl-C is a SIGINT and Ctrl-D
+  is the end of input, so either ends the shift at any prompt.
+- A last piped line counts even if it has no line break.
 - Up and Down go through all the colors and models, and not through earlier lines.
