@@ -241,6 +241,17 @@ test "an Enter that's pressed twice doesn't accept the advice unseen" with scena
   })
 }
 
+test "an early Enter doesn't accept the advice, even after another key" with scenarios {
+  (setting, key) = each(("", " "), ("", "\t"), ("", right_arrow), ("TERM=dumb", " "))
+  with_console(() => {
+    started = start_command(setting, has_terminal: true)
+    started.type_text("blue suv\r{key}\r")
+    wait(1s)
+    expect started.stdout().contains("Advice for the blue suv")
+    expect started.stdout().count("Painted") == 0
+  })
+}
+
 test "a terminal that can't edit lines ignores an early Enter too" with scenarios {
   with_console(() => {
     started = start_command("TERM=dumb", has_terminal: true)
