@@ -252,6 +252,41 @@ test "an early Enter doesn't accept the advice, even after another key" with sce
   })
 }
 
+// Keys that don't name a choice. Tab isn't here, since a few of them pick one from its list.
+table IdleKey    | keys: Str {
+  enter          | "\r"
+  space          | " "
+  rubbed_out     | "x\u{7f}"
+  line_erased    | "x\u{15}"
+  up             | "\u{1b}[A"
+  left           | "\u{1b}[D"
+  alt_enter      | "\u{1b}\r"
+  history_search | "\u{12}"
+  blank_paste    | "\u{1b}[200~ \t\u{1b}[201~"
+}
+
+type UnseenMs = Int where 0 <= it <= 90
+
+test "no keys accept advice that can't have been read, and a later Enter does" (
+  idle_keys: [IdleKey; 3],
+  pause: UnseenMs,
+) with scenarios {
+  setting = each("", "TERM=dumb")
+  with_console(() => {
+    started = start_command(setting, has_terminal: true)
+    started.type_text("blue suv\r")
+    wait(Duration.from_ms(pause))
+    for key in idle_keys { started.type_text(key.keys) }
+    started.type_text("\r")
+    wait(1s)
+    expect started.stdout().count("Painted") == 0
+
+    started.type_text("\r")
+    wait(1s)
+    expect started.stdout().count("Painted the blue suv") == 1
+  })
+}
+
 test "a terminal that can't edit lines ignores an early Enter too" with scenarios {
   with_console(() => {
     started = start_command("TERM=dumb", has_terminal: true)
