@@ -1,4 +1,5 @@
 // These tests run the real main on a simulated machine, with piped lines or at a terminal.
+import sim
 import system { FakeLog, FakeStdout }
 import unix { FakeTerminal, SignalKind }
 import extra/tui
@@ -271,6 +272,8 @@ test "no keys accept advice that can't have been read, and a later Enter does" (
   idle_keys: [IdleKey; 3],
   pause: UnseenMs,
 ) with scenarios {
+  // An Enter is timed when it's read, and a fake's reads would otherwise take 2 ms each.
+  sim.set_max_delay(0ms)
   setting = each("", "TERM=dumb")
   with_console(() => {
     started = start_command(setting, has_terminal: true)

@@ -15,12 +15,16 @@ pub fn Operator.new() -> Operator {
   Operator { input: io.stdin(), is_at_terminal, has_editor: is_at_terminal }
 }
 
-// As in the line editor, an Enter that was pressed twice mustn't answer an unseen question.
+// A blank line takes a question's default, so it doesn't count until the question could be read.
+fn is_stray_enter(line: [u8], asked_at: MonotonicTime) -> Bool {
+  line.trim().is_empty() and Clock.monotonic() - asked_at < reaction_time
+}
+
 fn Operator.read_past_stray_enters(edit self) -> List<u8>? {
   asked_at = Clock.monotonic()
   loop {
     line = try @input.read_line()
-    if not line.is_empty() or Clock.monotonic() - asked_at >= reaction_time { return line }
+    if not is_stray_enter(line, asked_at) { return line }
   }
 }
 
@@ -31,6 +35,25 @@ fn Operator.ask_plainly(edit self, question: Str) -> Text? {
   line.utf8_lossy()
 }
 
+fn ask_in_editor(
+  question: Str,
+  complete: fn(Str) -> Completions,
+  suggestions: [Text],
+) -> LineResult {
+  var editor = prompt.Input.new("{question} ", suggestions)
+  editor.show_suggestions = true
+
+  // This drops an early Enter without asking again, but only if no other key came before it.
+  editor.drops_stray_enter = true
+  asked_at = Clock.monotonic()
+  terminal.prompt(screen => with screen_io.ScreenIo = screen {
+    loop {
+      answer = editor.read(complete)
+      if not (answer is :text(line) and is_stray_enter(line, asked_at)) { return answer }
+    }
+  })
+}
+
 // The editor shows the rest of the last of `suggestions` that starts with what has been typed.
 pub fn Operator.ask(
   edit self,
@@ -39,13 +62,8 @@ pub fn Operator.ask(
   suggestions: [Text] = [],
 ) -> LineResult {
   if @has_editor {
-    var editor = prompt.Input.new("{question} ", suggestions)
-    editor.show_suggestions = true
-
-    // An Enter that was pressed twice mustn't accept advice that hasn't been shown yet.
-    editor.drops_stray_enter = true
     {
-      return terminal.prompt(screen => with screen_io.ScreenIo = screen { editor.read(complete) })
+      return ask_in_editor(question, complete, suggestions)
     } catch terminal.NoTerminal(_) {
       @has_editor = false
     }
