@@ -378,6 +378,17 @@ test "at the end of input, only a body whose last line accepts it is painted" wi
   })
 }
 
+test "at a terminal, ending the input doesn't enter a half-typed choice" with scenarios {
+  with_console(() => {
+    started = start_command("TERM=dumb", has_terminal: true)
+    started.type_text("red van\rne")
+    wait(1s)
+    started.close_input()
+    expect started.wait_for_exit(1s) == 0
+    expect started.stdout().contains("The red van was not painted.")
+  })
+}
+
 // Standard input that fails where it would have ended.
 shared type BrokenInput { unread: List<u8> }
 
