@@ -389,6 +389,21 @@ test "at a terminal, ending the input doesn't enter a half-typed choice" with sc
   })
 }
 
+test "at a terminal, nothing that's typed counts until Enter is pressed" with scenarios {
+  setting = each("", "TERM=dumb")
+  stage = each(Stage.between_bodies, Stage.at_the_choice, Stage.at_the_override)
+  unentered = each("", " ", "e", "extend", "n", "new", "y", "yes", "blue van", "summary")
+  with_console(() => {
+    started = start_command(setting, has_piped_output: true, has_terminal: true)
+    started.type_text("red van\nnew\n{stage.keys}{unentered}".replace("\n", "\r"))
+    wait(1s)
+    started.close_input()
+    expect started.wait_for_exit(1s) == 0
+    expect_one_van(started.stdout())
+    expect not started.stdout().contains("blue van")
+  })
+}
+
 // Standard input that fails where it would have ended.
 shared type BrokenInput { unread: List<u8> }
 
