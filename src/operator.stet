@@ -20,10 +20,15 @@ fn is_stray_enter(line: [u8], asked_at: MonotonicTime) -> Bool {
   line.trim().is_empty() and Clock.monotonic() - asked_at < reaction_time
 }
 
-fn Operator.read_past_stray_enters(edit self) -> List<u8>? {
+// Reads a line that the operator ended with Enter. Returns none at the end of input, and drops
+// anything that was half typed by then.
+fn Operator.read_entered_line(edit self) -> List<u8>? {
   asked_at = Clock.monotonic()
   loop {
+    start = @input.position()
     line = try @input.read_line()
+    has_line_break = @input.position() - start > line.size
+    if not has_line_break { return none }
     if not is_stray_enter(line, asked_at) { return line }
   }
 }
@@ -31,7 +36,7 @@ fn Operator.read_past_stray_enters(edit self) -> List<u8>? {
 // Prints the question as a line, and reads a line. Returns none at the end of input.
 fn Operator.ask_plainly(edit self, question: Str) -> Text? {
   Console.print(question)
-  line = try if @is_at_terminal { @read_past_stray_enters() } else { @input.read_line() }
+  line = try if @is_at_terminal { @read_entered_line() } else { @input.read_line() }
   line.utf8_lossy()
 }
 
