@@ -200,6 +200,15 @@ test "colors and models complete as they're typed, and by Tab" with scenarios {
   })
 }
 
+test "they also complete in capitals, and after a color that's cut short" with scenarios {
+  (keys, shown) = each(("R", "Red coupe"), ("RED V", "RED VAN"), ("wh p", "wh pickup"))
+  with_console(() => {
+    started = start_with_red_van()
+    press(started, keys, "body> {shown}")
+    press(started, "{right_arrow}\r", "]>")
+  })
+}
+
 test "at a terminal, only a yes overrides" with scenarios {
   refusal = each("n\r", "\r", ctrl_c, ctrl_d)
   with_console(() => {
