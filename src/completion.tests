@@ -17,6 +17,33 @@ test "every suggestion is a body" {
   for line in body_suggestions() { expect commands.parse_command(line) is :arrival(_) }
 }
 
+type Case = lower | capitalized | upper
+
+fn in_case(word: Str, case: Case) -> Text {
+  match case {
+    :lower => word
+    :capitalized => word[..1].upper_ascii() + word[1..]
+    :upper => word.upper_ascii()
+  }
+}
+
+test "however a body is spelled, each key on the way to it brings a suggestion" {
+  color = each(color_names())
+  color_case = each(Case.all)
+  suggestions = body_suggestions()
+  for size in 1..=color.size {
+    for model in model_names() {
+      for model_case in Case.all {
+        line = "{in_case(color[..size], color_case)} {in_case(model, model_case)}"
+        _ = commands.parse_command(line) catch _ { continue }
+        for typed in 1..=line.size {
+          expect suggestions.any(suggestion => suggestion.starts_with(line[..typed]))
+        }
+      }
+    }
+  }
+}
+
 test "a completion starts inside the text" (typed: Text) {
   expect complete_command(typed).start <= typed.size
 }
