@@ -22,8 +22,33 @@ pub fn complete_choice(before_cursor: Str) -> Completions {
   term_ui.completions(before_cursor.lower_ascii(), spaces, ["extend", "new", "cancel"])
 }
 
-// Returns every body's line. The line editor suggests from its history, newest first, so with
-// these as its history, any color and model is completed as it's typed.
+// Returns each way to cut a color short that can't mean another.
+fn short_colors() -> List<Text> {
+  names = color_names()
+  names
+    .flat_map(name => List.filled_by(name.size, size => "{name.first_bytes(size)}"))
+    .filter(short => names.count(name => name.starts_with(short)) == 1)
+}
+
+fn capitalized(text: Str) -> Text {
+  initial = text.first_bytes(1)
+  initial.upper_ascii() + text.trim_prefix(initial)
+}
+
+fn in_each_case(texts: [Text]) -> List<Text> {
+  texts + texts.map(text => capitalized(text)) + texts.map(text => text.upper_ascii())
+}
+
+fn body_lines(colors: [Text], models: [Text]) -> List<Text> {
+  colors.flat_map(color => models.map(model => "{color} {model}"))
+}
+
+// Returns every body's line, in each of its usual spellings. The line editor suggests the newest
+// entry of its history that starts with exactly what's typed. So with these as its history, any
+// color and model is completed as it's typed, and the plainest spelling is offered first.
 pub fn body_suggestions() -> List<Text> {
-  color_names().flat_map(color => model_names().map(model => "{color} {model}")).reversed()
+  colors = color_names() + short_colors()
+  models = model_names()
+  mixed_cases = body_lines(in_each_case(colors), in_each_case(models))
+  Set.of(in_each_case(body_lines(colors, models)) + mixed_cases).keys().reversed()
 }

@@ -13,8 +13,12 @@ test "the second word is a model, and there is no third" {
 test "choices complete" { expect complete_choice("C").candidates == ["cancel"] }
 
 test "every suggestion is a body" {
-  expect body_suggestions().size == color_names().size * model_names().size
   for line in body_suggestions() { expect commands.parse_command(line) is :arrival(_) }
+}
+
+test "Up goes through each body's plain line once, before any other spelling" {
+  plain = color_names().flat_map(color => model_names().map(model => "{color} {model}"))
+  expect body_suggestions().reversed().first_items(plain.size) == plain
 }
 
 type Case = lower | capitalized | upper
