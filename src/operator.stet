@@ -88,6 +88,9 @@ spec fn said_yes() -> Bool {
 pub fn Operator.confirm(edit self, question: Str) -> Bool {
   claim if succeeds { result == said_yes() }
 
+  // It doesn't answer for the operator without asking.
+  claim if succeeds { prompt.confirm called or Operator.ask_plainly called }
+
   // At a terminal, Enter alone is a no.
   claim before prompt.confirm(_, default) { default == false }
 
