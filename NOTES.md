@@ -10,6 +10,14 @@
 - **Which advice can be overridden?** Only the advice to extend. A new block is advised only when
   extending would spray the wrong color or run the canister dry, so that override is refused.
 - **Is paint that's left in the canister at a change used?** Not here, as SPEC.md's sum leaves it out.
+- **Should the console be usable at a terminal with its output redirected?** It isn't now. After
+  `> shift.log` the screen has the prompts, but no advice, levels or complaints, and Enter still
+  paints. After `| tee shift.log` the lines are askew. Sending only the last summary to the file
+  would mend the screen but shorten the log, and plain lines would lose completion.
+- **Should piped input with a mistake in it fail?** It exits with 0 now, and the summary leaves out
+  a misspelled body, or one that came while another was waiting for its choice. It could exit with 1.
+- **Should Ctrl-D ask before it ends the shift?** It doesn't, so one press too many after dropping a
+  body ends the shift, which can't be taken up again.
 
 ## Rules that must always hold
 1. A block is extended only if every component that the body needs is still in the canister.
@@ -30,8 +38,11 @@
 - A line that isn't understood is explained and asked for again, and doesn't affect the exit code.
 - Declining an override leaves the body waiting for another choice.
 - At a terminal, an Enter that's pressed before the advice is shown, or within about a tenth of a
-  second of it, doesn't accept it.
+  second of it, doesn't accept it. A choice that's named may be typed ahead.
 - A terminal that can't edit lines (`TERM=dumb`) gets plain ones. There Ctrl-C is a SIGINT and Ctrl-D
   is the end of input, so either ends the shift at any prompt.
-- A last piped line counts even if it has no line break.
-- Up and Down go through all the colors and models, and not through earlier lines.
+- A last piped line counts even if it has no line break. At a terminal, a line only counts at Enter.
+- Suggestions follow words in lower case, capitalized or in capitals, with one space between them.
+  Tab completes any other spelling too.
+- Up and Down go through all the colors and models, then their other spellings, and not through
+  earlier lines.
