@@ -444,3 +444,36 @@ test "if the input can't be read, the summary is printed and a waiting body isn'
   expect_one_van(output)
   expect Log.lines == [`canister: "standard input": the system reported an error`]
 }
+
+const one_sedan_summary = """
+  Shift summary
+  Block  Color  Bodies
+      1  red         1
+  Bodies: 1
+  Blocks: 1
+  Purges: 1
+  Paint used: base coat 1300 mL, clear coat 1100 mL, hardener 400 mL.
+
+  """
+
+// Types each line, and leaves time to read the reply.
+fn enter_lines(console: HostProcess, lines: [Str]) {
+  for line in lines {
+    console.type_text("{line}\r")
+    wait(1s)
+  }
+}
+
+test "with the output redirected, the advice stays on the screen" with scenarios {
+  setting = each("", "TERM=dumb")
+  with_console(() => {
+    started = start_command(setting, has_piped_output: true, has_terminal: true)
+    enter_lines(started, ["red sedan", "", "red vna", "summary", "end"])
+    expect started.wait_for_exit(1s) == 0
+    shown = screen(started)
+    expect shown.contains("Advice for the red sedan: start a NEW block, as no block is open.")
+    expect shown.contains("Canister: base coat 6700 mL, clear coat 5900 mL, hardener 2100 mL.")
+    expect shown.contains("Unknown model.") and shown.count("Shift summary") == 1
+    expect started.stdout() == one_sedan_summary
+  })
+}
