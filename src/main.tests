@@ -158,8 +158,8 @@ test "a long shift with every pair of models matches the plain model" with scena
   check_against(plain)
 }
 
-fn screen(console: HostProcess) -> Text {
-  var pane = tui.Pane.new(80, 24, 0)
+fn screen(console: HostProcess, rows: Int = 24) -> Text {
+  var pane = tui.Pane.new(80, rows, 0)
   _ = pane.push(console.terminal_output().bytes)
   pane.frame(0).text()
 }
@@ -475,5 +475,55 @@ test "with the output redirected, the advice stays on the screen" with scenarios
     expect shown.contains("Canister: base coat 6700 mL, clear coat 5900 mL, hardener 2100 mL.")
     expect shown.contains("Unknown model.") and shown.count("Shift summary") == 1
     expect started.stdout() == one_sedan_summary
+  })
+}
+
+// In some order, these bring out each kind of thing that the console says.
+table Remark | keys: Str {
+  arrives    | "red van\r"
+  accepts    | "\r"
+  paints     | "red van\rnew\r"
+  extends    | "blue suv\rextend\r"
+  overrides  | "red van\rnew\rmaybe\r\u{15}"
+  says_yes   | "y\r"
+  cancels    | "cancel\r"
+  mistypes   | "red vna\r"
+  asks_help  | "help\r"
+  sums_up    | "summary\r"
+}
+
+type Ending = types_end | input_closes | terminated
+
+// Returns the console after it has stopped.
+fn converse(setting: Str, remarks: [Remark], ending: Ending, is_redirected: Bool) -> HostProcess {
+  started = start_command(setting, has_piped_output: is_redirected, has_terminal: true)
+  for remark in remarks {
+    started.type_text(remark.keys)
+    wait(1s)
+  }
+
+  match ending {
+    :types_end => enter_lines(started, ["no", "cancel", "end"])
+    :input_closes => started.close_input()
+    :terminated => started.signal(:term)
+  }
+
+  expect started.wait_for_exit(1s) is not none
+  started
+}
+
+test "redirecting the output takes the closing summary off the screen, and nothing else" (
+  remarks: [Remark; 6],
+  ending: Ending,
+) with scenarios {
+  setting = each("", "TERM=dumb")
+  with_console(() => {
+    usual = converse(setting, remarks, ending, is_redirected: false)
+    redirected = converse(setting, remarks, ending, is_redirected: true)
+    log = redirected.stdout()
+    expect log.starts_with("Shift summary\n") and log.count("Shift summary") == 1
+    expect "{screen(redirected, rows: 200).trim_end()}\n{log.trim_end()}"
+      == screen(usual, rows: 200).trim_end()
+    expect redirected.exit_code() == usual.exit_code()
   })
 }
