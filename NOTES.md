@@ -10,10 +10,6 @@
 - **Which advice can be overridden?** Only the advice to extend. A new block is advised only when
   extending would spray the wrong color or run the canister dry, so that override is refused.
 - **Is paint that's left in the canister at a change used?** Not here, as SPEC.md's sum leaves it out.
-- **Should the console be usable at a terminal with its output redirected?** It isn't now. After
-  `> shift.log` the screen has the prompts, but no advice, levels or complaints, and Enter still
-  paints. After `| tee shift.log` the lines are askew. Sending only the last summary to the file
-  would mend the screen but shorten the log, and plain lines would lose completion.
 - **Should piped input with a mistake in it fail?** It exits with 0 now, and the summary leaves out
   a misspelled body, or one that came while another was waiting for its choice. It could exit with 1.
 - **Should Ctrl-D ask before it ends the shift?** It doesn't, so one press too many after dropping a
@@ -28,6 +24,7 @@
 6. The console never advises a purge that isn't needed.
 7. The advice is never overridden unless the operator was asked, and said yes.
 8. A body that the operator accepts is painted exactly once. Any other leaves the shift as it was.
+9. An operator at a terminal never accepts advice that wasn't put on their screen.
 
 ## Other rules
 - One run is one shift. Nothing is saved, and a body that has been painted can't be taken back.

@@ -1,4 +1,6 @@
 // The conversation with the operator: a body, the advice, a choice, and what remains.
+import screen_io
+import terminal
 import ./commands
 import ./completion { body_suggestions, complete_choice, complete_command }
 import ./operator { Operator }
@@ -74,7 +76,7 @@ fn choose_action(edit operator: Operator, shift: Shift, body: Body) -> Action? {
     :text(line) =
       operator.ask("extend, new or cancel [{advised.name}]>", complete_choice) else return none
     choice = commands.parse_choice(line, advised) catch mistake {
-      Console.print(mistake.message)
+      operator.tell(mistake.message)
       continue
     }
 
@@ -82,7 +84,7 @@ fn choose_action(edit operator: Operator, shift: Shift, body: Body) -> Action? {
     if action == advised { return action }
 
     if not shift.allows(body, action) {
-      Console.print(report.cannot_extend(shift, body))
+      operator.tell(report.cannot_extend(shift, body))
     } else if operator.confirm(report.override_question()) {
       return action
     }
@@ -94,6 +96,12 @@ fn handle_arrival(edit operator: Operator, edit shift: Shift, body: Body) {
   claim before Shift.paint(before_painting, painted, action) {
     painted == body
       and (action == before_painting.advise(body).action or last Operator.confirm returned true)
+  }
+
+  // The operator is told this body's advice before they're asked anything.
+  claim before Operator.ask {
+    last report.advice(shift: old shift, body: body) returned advice
+      and Operator.tell(text: advice) called
   }
 
   // The operator is asked about this body once.
@@ -113,20 +121,21 @@ fn handle_arrival(edit operator: Operator, edit shift: Shift, body: Body) {
 
   claim if fails { identical(shift, old shift) }
 
-  Console.print(report.advice(shift, body))
+  operator.tell(report.advice(shift, body))
   action = choose_action(edit operator, shift, body) else {
-    Console.print(report.not_painted(body))
+    operator.tell(report.not_painted(body))
     return
   }
 
   shift.paint(body, action)
-  Console.print(report.painted(shift, body))
+  operator.tell(report.painted(shift, body))
 }
 
 // Takes bodies until the operator ends the shift, or the input ends.
 pub fn run(edit operator: Operator, edit shift: Shift) {
   proved require shift.blocks.is_empty()
   claim never uses Shift.paint except [handle_arrival]
+  claim never uses Console except [Operator.tell, terminal.prompt, screen_io.ScreenIo]
   claim before commands.parse_command(line) {
     last Operator.ask returned :text(typed) and typed == line
   }
@@ -141,7 +150,7 @@ pub fn run(edit operator: Operator, edit shift: Shift) {
   // This holds even if reading fails, or a signal cancels it.
   claim is_as_chosen(shift)
 
-  Console.print("Type each body's color and model, or help, summary or end.")
+  operator.tell("Type each body's color and model, or help, summary or end.")
   suggestions = body_suggestions()
   loop {
     invariant is_as_chosen(shift)
@@ -153,14 +162,14 @@ pub fn run(edit operator: Operator, edit shift: Shift) {
     }
 
     command = commands.parse_command(line) catch mistake {
-      Console.print(mistake.message)
+      operator.tell(mistake.message)
       continue
     }
 
     match command {
       :arrival(body) => handle_arrival(edit operator, edit shift, body)
-      :keyword(:summary) => Console.print(report.summary(shift))
-      :keyword(:help) => Console.print(report.help())
+      :keyword(:summary) => operator.tell(report.summary(shift))
+      :keyword(:help) => operator.tell(report.help())
       :keyword(:end) => return
       :blank => {}
     }

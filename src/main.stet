@@ -19,14 +19,14 @@ data Options {}
 
 Options is cli.Cli
 
-fn run_shift() -> u8 {
+fn run_shift(edit operator: Operator) -> u8 {
   // However the conversation ends, a summary is printed after it.
   claim succeeds
   claim last report.summary returned summary and Console.print(summary) called
   claim after console.run returned _ { report.summary called }
   claim after console.run failed _ { report.summary called }
 
-  var operator = Operator.new(), shift = Shift.new(), exit_code: u8 = 0
+  var shift = Shift.new(), exit_code: u8 = 0
   console.run(edit operator, edit shift) catch e {
     exit_code = if tasks.is_canceled() { 1 } else { io.report(1, "canister: {e}") }
   }
@@ -38,8 +38,10 @@ fn run_shift() -> u8 {
 
 fn main() -> u8 {
   _ = cli.read<Options>("canister") catch e { return cli.report(e) }
+  var operator = Operator.new() catch e { return io.report(2, "canister: {e}") }
 
-  (exit_code, received) = sockets.until_signal([:int, :term, :hup], 5s, run_shift)
+  (exit_code, received) =
+    sockets.until_signal([:int, :term, :hup], 5s, () => run_shift(edit operator))
   if received is some(signal) { Signals.exit_with_signal(signal) }
   exit_code
 }

@@ -4,6 +4,7 @@ import system { FakeLog, FakeStdout }
 import unix { FakeTerminal, SignalKind }
 import extra/tui
 import server/scenarios { HostProcess, becomes_true, run_command, start_command, wait }
+import ./operator { Operator }
 import ./plain_shift { Habit, PlainShift }
 import ./plant { Color, Model }
 
@@ -347,6 +348,13 @@ fn expect_one_van(output: Str) {
   expect output.count("Painted") == 1 and output.count("Shift summary") == 1
 }
 
+// The same, at a terminal whose output is redirected.
+fn expect_one_van_logged(console: HostProcess) {
+  expect console.stdout() == one_van_summary
+  shown = console.terminal_output()
+  expect shown.count("Painted") == 1 and not shown.contains("Shift summary")
+}
+
 type Keyboard = line_editor | dumb_terminal | pipe
 
 test "at a signal, the summary is printed and a waiting body isn't painted" with scenarios {
@@ -362,12 +370,17 @@ test "at a signal, the summary is printed and a waiting body isn't painted" with
     keys = "red van\nnew\n{stage.keys}"
     started.type_text(if keyboard == :pipe { keys } else { keys.replace("\n", "\r") })
     wait(1s)
-    shown = if keyboard == :line_editor { screen(started) } else { started.stdout() }
+    shown = if keyboard == :pipe { started.stdout() } else { screen(started) }
     expect (shown.trim_end().lines().last() else "").contains(stage.prompt)
 
     started.signal(signal)
     expect started.wait_for_exit(1s) == exit_code
-    expect_one_van(started.stdout())
+    if keyboard == :pipe {
+      expect_one_van(started.stdout())
+    } else {
+      expect_one_van_logged(started)
+    }
+
     expect not started.stderr().contains("canister:")
     expect not started.terminal_output().contains("canister:")
   })
@@ -408,8 +421,8 @@ test "at a terminal, nothing that's typed counts until Enter is pressed" with sc
     wait(1s)
     started.close_input()
     expect started.wait_for_exit(1s) == 0
-    expect_one_van(started.stdout())
-    expect not started.stdout().contains("blue van")
+    expect_one_van_logged(started)
+    expect not started.terminal_output().contains("the blue van")
   })
 }
 
@@ -438,7 +451,8 @@ test "if the input can't be read, the summary is printed and a waiting body isn'
       Log = FakeLog.new() {
   stage = each(Stage.all)
   Stdin.unread = copy "red van\n\n{stage.keys}".bytes
-  expect run_shift() == 1
+  var broken = Operator.new()
+  expect run_shift(edit broken) == 1
   output = Stdout.out.utf8_lossy()
   expect output.ends_with("{stage.prompt}\n{one_van_summary}")
   expect_one_van(output)

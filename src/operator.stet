@@ -1,4 +1,4 @@
-// Asks the operator questions: with a line editor at a terminal, and otherwise by plain lines.
+// Talks with the operator: with a line editor at a terminal, and otherwise by plain lines.
 import io
 import screen_io
 import terminal
@@ -8,11 +8,32 @@ import extra/term_ui { Completions }
 // Nobody reads a question and answers it this quickly.
 const reaction_time = 100ms
 
-pub type Operator { input: io.Reader, is_at_terminal: Bool, has_editor: Bool }
+pub type Operator {
+  input: io.Reader,
+  is_at_terminal: Bool,
+  has_editor: Bool,
+  is_redirected: Bool,  // The operator is at a terminal, but standard output goes elsewhere.
+}
+
+pub type NoScreen {}
+
+pub NoScreen is Shown {
+  fn text(self) -> LogLine {
+    "the advice can't be shown, as neither standard output nor standard error is a terminal."
+  }
+}
 
 pub fn Operator.new() -> Operator {
   is_at_terminal = Terminal.is_terminal(:input)
-  Operator { input: io.stdin(), is_at_terminal, has_editor: is_at_terminal }
+  is_redirected = is_at_terminal and not Terminal.is_terminal(:output)
+  if is_redirected and not Terminal.is_terminal(:error) { fail NoScreen {} }
+
+  Operator { input: io.stdin(), is_at_terminal, has_editor: is_at_terminal, is_redirected }
+}
+
+// Prints a line of the conversation, where the operator will see it.
+pub fn Operator.tell(self, text: Str) {
+  if @is_redirected { io.print_error(text) } else { Console.print(text) }
 }
 
 // A blank line takes a question's default, so it doesn't count until the question could be read.
@@ -35,7 +56,7 @@ fn Operator.read_entered_line(edit self) -> List<u8>? {
 
 // Prints the question as a line, and reads a line. Returns none at the end of input.
 fn Operator.ask_plainly(edit self, question: Str) -> Text? {
-  Console.print(question)
+  @tell(question)
   line = try if @is_at_terminal { @read_entered_line() } else { @input.read_line() }
   line.utf8_lossy()
 }
@@ -105,7 +126,7 @@ pub fn Operator.confirm(edit self, question: Str) -> Bool {
     match answer.trim().lower_ascii() {
       "y" | "yes" => return true
       "" | "n" | "no" => return false
-      else => Console.print("Type yes or no.")
+      else => @tell("Type yes or no.")
     }
   }
 }
