@@ -3,7 +3,9 @@ import sim
 import system { FakeLog, FakeStdout }
 import unix { FakeTerminal, SignalKind }
 import extra/tui
-import server/scenarios { HostProcess, becomes_true, run_command, start_command, wait }
+import server/scenarios {
+  CommandResult, HostProcess, becomes_true, run_command, start_command, wait,
+}
 import ./operator { Operator }
 import ./plain_shift { Habit, PlainShift }
 import ./plant { Color, Model }
@@ -539,5 +541,62 @@ test "redirecting the output takes the closing summary off the screen, and nothi
     expect "{screen(redirected, rows: 200).trim_end()}\n{log.trim_end()}"
       == screen(usual, rows: 200).trim_end()
     expect redirected.exit_code() == usual.exit_code()
+  })
+}
+
+fn run_piped(lines: [Str]) -> CommandResult {
+  run_command("", input: lines.map(line => "{line}\n").join(""))
+}
+
+test "a piped body that isn't understood fails the run, which goes on" with scenarios {
+  with_console(() => {
+    ran = run_piped(["red sedan", "", "red vna", "", "red suv", ""])
+    expect ran.stdout.ends_with("""
+      Bodies: 2
+      Blocks: 1
+      Purges: 1
+      Paint used: base coat 2700 mL, clear coat 2300 mL, hardener 800 mL.
+
+      """)
+    expect ran.stderr
+      == "canister: line 3: Unknown model. The models are coupe, hatchback, pickup, sedan, suv, van.\n"
+    expect ran.exit_code == 1
+  })
+}
+
+test "a piped choice or confirmation that isn't understood fails the run" with scenarios {
+  with_console(() => {
+    ran = run_piped(["red sedan", "blue van", "", "red van", "new", "maybe", "y", "end"])
+    expect ran.stdout.ends_with("""
+      Bodies: 2
+      Blocks: 2
+      Purges: 2
+      Paint used: base coat 3500 mL, clear coat 2600 mL, hardener 950 mL.
+
+      """)
+    expect ran.stderr == """
+      canister: line 2: This body is still waiting. Type extend, new or cancel.
+      canister: line 6: Type yes or no.
+
+      """
+    expect ran.exit_code == 1
+  })
+}
+
+test "piped input that ends while a body is waiting fails the run" with scenarios {
+  last_line = each("", "new\n")
+  with_console(() => {
+    ran = run_command("", input: "red sedan\n\nred van\n{last_line}")
+    expect ran.stdout.ends_with("The red van was not painted.\nbody>\n{one_sedan_summary}")
+    expect ran.stderr == "canister: the input ended while the red van was waiting.\n"
+    expect ran.exit_code == 1
+  })
+}
+
+test "a refusal, a no, a cancel and whatever follows end aren't mistakes" with scenarios {
+  with_console(() => {
+    lines = ["red sedan", "extend", "", "red van", "new", "no", "cancel", "end", "pink bus"]
+    ran = run_piped(lines)
+    expect ran.stdout.ends_with(one_sedan_summary) and ran.stderr == "" and ran.exit_code == 0
   })
 }
