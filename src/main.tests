@@ -7,15 +7,19 @@ import server/scenarios {
   CommandResult, HostProcess, becomes_true, run_command, start_command, wait,
 }
 import ./operator { Operator }
-import ./plain_shift { Habit, PlainShift }
+import ./plain_shift { Aside, Finish, Habit, PlainShift }
 import ./plant { Color, Model }
 
 fn with_console(scene: fn()) { scenarios.run(main, autostart: false, scene) }
 
-// Returns all that the console prints when it's given these lines.
-fn transcript(lines: [Str]) -> Text {
-  ran = run_command("", input: lines.map(line => "{line}\n").join(""))
-  expect ran.exit_code == 0 and ran.stderr == ""
+fn as_lines(lines: [Text]) -> Text { lines.map(line => "{line}\n").join("") }
+
+fn run_piped(lines: [Text]) -> CommandResult { run_command("", input: as_lines(lines)) }
+
+// Returns all that the console prints when it's given these lines, which have that many mistakes.
+fn transcript(lines: [Text], mistakes: Int = 0) -> Text {
+  ran = run_piped(lines)
+  expect ran.stderr.lines().size == mistakes and ran.exit_code == min(mistakes, 1)
   ran.stdout
 }
 
@@ -54,7 +58,7 @@ test "a short shift" with scenarios {
 
 test "a body isn't painted if it's canceled, or the input ends first" with scenarios {
   with_console(() => {
-    for output in [transcript(["red van", "cancel"]), transcript(["red van"])] {
+    for output in [transcript(["red van", "cancel"]), transcript(["red van"], mistakes: 1)] {
       expect output.contains("The red van was not painted.\n") and output.contains("Bodies: 0\n")
     }
   })
@@ -62,7 +66,7 @@ test "a body isn't painted if it's canceled, or the input ends first" with scena
 
 test "a mistake is explained, and the question is asked again" with scenarios {
   with_console(() => {
-    output = transcript(["pink van", "", "red van", "blue suv", ""])
+    output = transcript(["pink van", "", "red van", "blue suv", ""], mistakes: 2)
     expect output.contains("silver, white.\nbody>\nbody>\nAdvice for the red van")
     expect output.contains("This body is still waiting.")
     expect output.contains("Painted the red van") and output.contains("Bodies: 1\n")
@@ -87,7 +91,8 @@ test "it takes no arguments" with scenarios {
 
 test "an override is asked about, and costs a purge" with scenarios {
   with_console(() => {
-    expect transcript(["red van", "", "red van", "new", "maybe", "Yes"]).contains("""
+    output = transcript(["red van", "", "red van", "new", "maybe", "Yes"], mistakes: 1)
+    expect output.contains("""
       extend, new or cancel [extend]>
       A new block purges base coat 300 mL, clear coat 200 mL, hardener 100 mL.
       Override the advice? [y/N]
@@ -104,40 +109,58 @@ test "without a yes, the body goes on waiting" with scenarios {
   answer = each("no", "")
   with_console(() => {
     expect transcript(["red van", "", "red van", "new", answer, ""]).contains("body 2 of block 1")
-    expect transcript(["red van", "", "red van", "new"]).contains("The red van was not painted.")
+    expect transcript(["red van", "", "red van", "new"], mistakes: 1)
+      .contains("The red van was not painted.")
   })
 }
 
 test "an unsafe override is refused, and not even asked about" with scenarios {
   with_console(() => {
-    output = transcript(["red van", "extend", "", "blue van", "extend", "yes", "cancel"])
+    output =
+      transcript(["red van", "extend", "", "blue van", "extend", "yes", "cancel"], mistakes: 1)
     expect output.contains("Can't extend, as no block is open.")
     expect output.contains("Can't extend, as the open block is red.")
     expect output.contains("Bodies: 1\n") and not output.contains("Override")
   })
 }
 
-// Ends the shift, and expects the console to print just what the plain model did.
-fn check_against(take plain: PlainShift) {
-  plain.summarize("end")
+// Ends the shift, and expects the console to print and report just what the plain model did.
+fn check_against(take plain: PlainShift, finish: Finish) {
+  plain.finish(finish)
   with_console(() => {
-    expect transcript(plain.typed.map(line => line[..])) == plain.printed.join("\n") + "\n"
+    expect run_piped(plain.typed) == CommandResult {
+      exit_code: if plain.errors.is_empty() { 0 } else { 1 },
+      stdout: as_lines(plain.printed),
+      stderr: as_lines(plain.errors),
+    }
   })
 }
 
 // A few bodies in a row that are alike, so that canisters often run short.
-data Batch { new_color: Color?, model: Model, count: BatchSize, habit: Habit, has_summary: Bool }
+data Batch { new_color: Color?, model: Model, count: BatchSize, habit: Habit, aside: Aside? }
 type BatchSize = Int where 1 <= it <= 6
 
-test "a shift matches a plain model" (batches: List<Batch>) with scenarios {
+test "a shift matches a plain model" (batches: List<Batch>, finish: Finish) with scenarios {
   var plain = PlainShift.new(), color = Color.red
   for batch in batches {
     color = batch.new_color else color
     for _ in 0..batch.count { plain.arrive(color.name, batch.model, batch.habit) }
-    if batch.has_summary { plain.summarize("summary") }
+    if batch.aside is some(aside) { plain.digress(aside) }
   }
 
-  check_against(plain)
+  check_against(plain, finish)
+}
+
+// A generated shift tends to have many mistakes, and one would hide another from the exit code.
+test "any one mistake fails a piped run, and nothing else does" with scenarios {
+  aside = each(Aside.all)
+  habit = each(Habit.all)
+  finish = each(Finish.all)
+  var plain = PlainShift.new()
+  plain.arrive("red", :sedan, :agrees)
+  plain.digress(aside)
+  plain.arrive("red", :van, habit)
+  check_against(plain, finish)
 }
 
 // This reaches each kind of shortage on every run, which generated shifts may not.
@@ -158,7 +181,7 @@ test "a long shift with every pair of models matches the plain model" with scena
     }
   }
 
-  check_against(plain)
+  check_against(plain, :types_end)
 }
 
 fn screen(console: HostProcess, rows: Int = 24) -> Text {
@@ -392,7 +415,13 @@ test "at the end of input, only a body whose last line accepts it is painted" wi
   stage = each(Stage.all)
   with_console(() => {
     ran = run_command("", input: "red van\n\n{stage.keys}")
-    expect ran.exit_code == 0 and ran.stderr == ""
+    expect (ran.exit_code, ran.stderr)
+      == if stage is :at_the_choice | :at_the_override {
+        (1, "canister: the input ended while the red van was waiting.\n")
+      } else {
+        (0, "")
+      }
+
     match stage {
       :between_bodies | :at_the_choice | :at_the_override => expect_one_van(ran.stdout)
       // A last line counts without its line break.
@@ -544,10 +573,6 @@ test "redirecting the output takes the closing summary off the screen, and nothi
   })
 }
 
-fn run_piped(lines: [Str]) -> CommandResult {
-  run_command("", input: lines.map(line => "{line}\n").join(""))
-}
-
 test "a piped body that isn't understood fails the run, which goes on" with scenarios {
   with_console(() => {
     ran = run_piped(["red sedan", "", "red vna", "", "red suv", ""])
@@ -595,8 +620,20 @@ test "piped input that ends while a body is waiting fails the run" with scenario
 
 test "a refusal, a no, a cancel and whatever follows end aren't mistakes" with scenarios {
   with_console(() => {
-    lines = ["red sedan", "extend", "", "red van", "new", "no", "cancel", "end", "pink bus"]
-    ran = run_piped(lines)
+    ran = run_piped([
+      "red sedan", "extend", "", "red van", "new", "no", "cancel", "end", "pink bus",
+    ])
     expect ran.stdout.ends_with(one_sedan_summary) and ran.stderr == "" and ran.exit_code == 0
+  })
+}
+
+test "at a terminal, slips and a body that's left waiting don't fail the run" with scenarios {
+  setting = each("", "TERM=dumb")
+  with_console(() => {
+    started = start_command(setting, has_terminal: true)
+    enter_lines(started, ["red vna", "red van", "yes", "", "red van", "new", "maybe"])
+    started.close_input()
+    expect started.wait_for_exit(1s) == 0
+    expect not started.terminal_output().contains("canister:")
   })
 }

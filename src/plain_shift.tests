@@ -1,5 +1,6 @@
 // A plain model of the console, in whole numbers. It works out the lines that an operator types,
-// and every line that should be printed in reply. It shares no code with the console.
+// and every line that should be printed in reply when they're piped in. It shares no code with the
+// console.
 import ./plant { Model }
 
 // What the operator does once the advice is shown.
@@ -11,6 +12,13 @@ pub type Habit =
   | cancels
   | cancels_an_override
   | mistypes
+  | mistypes_a_confirmation
+
+// What the operator does between two bodies.
+pub type Aside = asks_for_a_summary | leaves_a_blank | forgets_the_model | misspells | is_too_brief
+
+// How the input ends.
+pub type Finish = types_end | goes_on_after_end | stops | stops_at_a_choice | stops_at_an_override
 
 data PlainBlock { color: Text, bodies: Int }
 
@@ -20,6 +28,7 @@ pub type PlainShift {
   used: [Int; 3] = [0, 0, 0],
   pub readonly typed: List<Text> = [],
   pub readonly printed: List<Text> = ["Type each body's color and model, or help, summary or end."],
+  pub readonly errors: List<Text> = [],
 }
 
 pub fn PlainShift.new() -> PlainShift { PlainShift {} }
@@ -33,6 +42,13 @@ fn in_words(amounts: [Int; 3]) -> Text {
 fn PlainShift.answer(edit self, question: Str, line: Str) {
   @printed.push(question)
   @typed.push(line)
+}
+
+// Types a line that isn't understood.
+fn PlainShift.slip(edit self, question: Str, line: Str, explanation: Str) {
+  @answer(question, line)
+  @printed.push(explanation)
+  @errors.push("canister: line {@typed.size}: {explanation}")
 }
 
 // Returns why a body can't join the open block, or none if it can.
@@ -52,12 +68,14 @@ fn PlainShift.obstacle(self, color: Str, needs: [Int; 3]) -> Text? {
 
 type Outcome = extended | started | dropped
 
+const override_prompt = """
+  A new block purges base coat 300 mL, clear coat 200 mL, hardener 100 mL.
+  Override the advice? [y/N]
+  """
+
 fn PlainShift.choose_new(edit self, fits: Bool, confirmation: Str) {
   @answer(choice_prompt(fits), "new")
-  if fits {
-    @printed.push("A new block purges base coat 300 mL, clear coat 200 mL, hardener 100 mL.")
-    @answer("Override the advice? [y/N]", confirmation)
-  }
+  if fits { @answer(override_prompt, confirmation) }
 }
 
 fn choice_prompt(fits: Bool) -> Text {
@@ -90,9 +108,17 @@ fn PlainShift.choose(edit self, habit: Habit, obstacle: Text?) -> Outcome {
       return :dropped
     }
     :mistypes => {
-      @answer(prompt, "yes")
-      @printed.push("This body is still waiting. Type extend, new or cancel.")
+      @slip(prompt, "yes", "This body is still waiting. Type extend, new or cancel.")
       @answer(prompt, "")
+    }
+    :mistypes_a_confirmation => {
+      @answer(prompt, "new")
+      if fits {
+        @slip(override_prompt, "cancel", "Type yes or no.")
+        @answer(override_prompt, "y")
+      }
+
+      return :started
     }
   }
 
@@ -107,16 +133,21 @@ fn PlainShift.draw(edit self, amounts: [Int; 3]) {
   }
 }
 
-pub fn PlainShift.arrive(edit self, color: Str, model: Model, habit: Habit) {
-  name = "{color} {model.name}"
-  needs = [model.base, model.clear, model.hardener]
-  obstacle = @obstacle(color, needs)
+fn PlainShift.announce(edit self, name: Str, obstacle: Text?) {
   @answer("body>", name)
   @printed.push(match obstacle {
     none => "Advice for the {name}: EXTEND block {@blocks.size}, as there is enough paint."
     some(reason) => "Advice for the {name}: start a NEW block, as {reason}"
   })
+}
 
+fn needs_of(model: Model) -> [Int; 3] { [model.base, model.clear, model.hardener] }
+
+pub fn PlainShift.arrive(edit self, color: Str, model: Model, habit: Habit) {
+  name = "{color} {model.name}"
+  needs = needs_of(model)
+  obstacle = @obstacle(color, needs)
+  @announce(name, obstacle)
   match @choose(habit, obstacle) {
     :dropped => {
       @printed.push("The {name} was not painted.")
@@ -137,9 +168,7 @@ pub fn PlainShift.arrive(edit self, color: Str, model: Model, habit: Habit) {
   @printed.push("Canister: {in_words(@left)}")
 }
 
-// Types summary or end.
-pub fn PlainShift.summarize(edit self, keyword: Str) {
-  @answer("body>", keyword)
+fn PlainShift.summarize(edit self) {
   @printed.push("Shift summary")
 
   var width = "Color".size
@@ -155,4 +184,54 @@ pub fn PlainShift.summarize(edit self, keyword: Str) {
   @printed.push("Blocks: {@blocks.size}")
   @printed.push("Purges: {@blocks.size}")
   @printed.push("Paint used: {in_words(@used)}")
+}
+
+pub fn PlainShift.digress(edit self, aside: Aside) {
+  match aside {
+    :asks_for_a_summary => {
+      @answer("body>", "summary")
+      @summarize()
+    }
+    :leaves_a_blank => @answer("body>", "")
+    :forgets_the_model => {
+      @slip("body>", "red", "Type a color and a model, such as red sedan, or type help.")
+    }
+    :misspells => {
+      explanation = "Unknown model. The models are coupe, hatchback, pickup, sedan, suv, van."
+      @slip("body>", "red vna", explanation)
+    }
+    :is_too_brief => @slip("body>", "bl van", "Which color: black or blue?")
+  }
+}
+
+// Types a body, and leaves it waiting.
+fn PlainShift.abandon(edit self, color: Str, tries_to_override: Bool) {
+  name = "{color} hatchback"
+  obstacle = @obstacle(color, needs_of(:hatchback))
+  fits = obstacle is none
+  @announce(name, obstacle)
+  if fits and tries_to_override {
+    @answer(choice_prompt(fits), "new")
+    @printed.push(override_prompt)
+  }
+
+  @printed.extend([choice_prompt(fits), "The {name} was not painted."])
+  @errors.push("canister: the input ended while the {name} was waiting.")
+}
+
+pub fn PlainShift.finish(edit self, finish: Finish) {
+  match finish {
+    :types_end | :goes_on_after_end => {
+      @answer("body>", "end")
+      if finish == :goes_on_after_end { @typed.extend(["pink bus", "red van"]) }
+    }
+    :stops => @printed.push("body>")
+    :stops_at_a_choice | :stops_at_an_override => {
+      color = @blocks.last()?.color else "red"
+      @abandon(copy color, tries_to_override: finish == :stops_at_an_override)
+      @printed.push("body>")
+    }
+  }
+
+  @summarize()
 }
