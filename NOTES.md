@@ -10,8 +10,6 @@
 - **Which advice can be overridden?** Only the advice to extend. A new block is advised only when
   extending would spray the wrong color or run the canister dry, so that override is refused.
 - **Is paint that's left in the canister at a change used?** Not here, as SPEC.md's sum leaves it out.
-- **Should piped input with a mistake in it fail?** It exits with 0 now, and the summary leaves out
-  a misspelled body, or one that came while another was waiting for its choice. It could exit with 1.
 - **Should Ctrl-D ask before it ends the shift?** It doesn't, so one press too many after dropping a
   body ends the shift, which can't be taken up again.
 
@@ -25,6 +23,8 @@
 7. The advice is never overridden unless the operator was asked, and said yes.
 8. A body that the operator accepts is painted exactly once. Any other leaves the shift as it was.
 9. An operator at a terminal never accepts advice that wasn't put on their screen.
+10. A piped run that exits with 0 understood every line that it read, and painted every body that
+    wasn't canceled.
 
 ## Other rules
 - One run is one shift. Nothing is saved, and a body that has been painted can't be taken back.
@@ -32,7 +32,8 @@
   SIGINT, SIGTERM or SIGHUP. A body that's still waiting for its choice then isn't painted.
 - Case doesn't matter. A color, a model or a choice may be cut short if only one name begins that
   way, but `summary`, `help` and `end` have to be typed in full.
-- A line that isn't understood is explained and asked for again, and doesn't affect the exit code.
+- A line that isn't understood is explained and asked for again. At a terminal, it doesn't affect
+  the exit code.
 - Declining an override leaves the body waiting for another choice.
 - At a terminal, an Enter that's pressed before the advice is shown, or within about a tenth of a
   second of it, doesn't accept it. A choice that's named may be typed ahead.

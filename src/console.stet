@@ -35,6 +35,17 @@ pub spec fn is_as_chosen(shift: Shift) -> Bool {
     and shift.purges() == choices().count(action => action == :new)
 }
 
+// True if every command and choice was understood, and each body that was dropped was canceled.
+pub spec fn is_nothing_lost() -> Bool {
+  not commands.parse_command failed _
+    and not commands.parse_choice failed _
+    and choices().count(action => action is none) == cancellations()
+}
+
+spec fn cancellations() -> Int {
+  commands.parse_choice.calls.count(call => call.result == some(:cancel))
+}
+
 // True once the operator has taken the advice, confirmed an override or canceled.
 spec fn is_settled(advised: Action) -> Bool {
   commands.parse_choice returned :cancel
@@ -60,6 +71,13 @@ fn choose_action(edit operator: Operator, shift: Shift, body: Body) -> Action? {
 
   claim if fails { Operator.ask failed _ or Operator.confirm failed _ }
 
+  // In a pipe, a choice that isn't understood is a mistake, and so is a body that's left waiting.
+  claim if succeeds and operator.is_clean_pipe() {
+    (old operator).is_clean_pipe()
+      and not commands.parse_choice failed _
+      and cancellations() == if result is none { 1 } else { 0 }
+  }
+
   // Each line typed is read as a choice, and once one settles it, nothing more is asked.
   claim before commands.parse_choice(line, default) {
     default == shift.advise(body).action
@@ -73,10 +91,17 @@ fn choose_action(edit operator: Operator, shift: Shift, body: Body) -> Action? {
 
   advised = shift.advise(body).action
   loop {
-    :text(line) =
-      operator.ask("extend, new or cancel [{advised.name}]>", complete_choice) else return none
+    invariant if operator.is_clean_pipe() {
+      (old operator).is_clean_pipe() and not commands.parse_choice failed _ and cancellations() == 0
+    }
+
+    :text(line) = operator.ask("extend, new or cancel [{advised.name}]>", complete_choice) else {
+      operator.note_mistake(report.left_waiting(body))
+      return none
+    }
+
     choice = commands.parse_choice(line, advised) catch mistake {
-      operator.tell(mistake.message)
+      operator.reject_line(mistake.message)
       continue
     }
 
@@ -120,6 +145,9 @@ fn handle_arrival(edit operator: Operator, edit shift: Shift, body: Body) {
   }
 
   claim if fails { identical(shift, old shift) }
+  claim if succeeds and operator.is_clean_pipe() {
+    (old operator).is_clean_pipe() and is_nothing_lost()
+  }
 
   operator.tell(report.advice(shift, body))
   action = choose_action(edit operator, shift, body) else {
@@ -150,10 +178,13 @@ pub fn run(edit operator: Operator, edit shift: Shift) {
   // This holds even if reading fails, or a signal cancels it.
   claim is_as_chosen(shift)
 
+  claim if succeeds and operator.is_clean_pipe() { is_nothing_lost() }
+
   operator.tell("Type each body's color and model, or help, summary or end.")
   suggestions = body_suggestions()
   loop {
     invariant is_as_chosen(shift)
+    invariant if operator.is_clean_pipe() { is_nothing_lost() }
 
     line = match operator.ask("body>", complete_command, suggestions) {
       :text(typed) => typed
@@ -162,7 +193,7 @@ pub fn run(edit operator: Operator, edit shift: Shift) {
     }
 
     command = commands.parse_command(line) catch mistake {
-      operator.tell(mistake.message)
+      operator.reject_line(mistake.message)
       continue
     }
 

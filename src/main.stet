@@ -26,6 +26,9 @@ fn run_shift(edit operator: Operator) -> u8 {
   claim after console.run returned _ { report.summary called }
   claim after console.run failed _ { report.summary called }
 
+  // A piped run only succeeds if it lost no body.
+  claim if result == 0 and not operator.is_at_terminal { console.is_nothing_lost() }
+
   var shift = Shift.new(), exit_code: u8 = 0
   console.run(edit operator, edit shift) catch e {
     exit_code = if tasks.is_canceled() { 1 } else { io.report(1, "canister: {e}") }
@@ -33,7 +36,7 @@ fn run_shift(edit operator: Operator) -> u8 {
 
   // Nothing is saved, so the summary is printed however the shift ended.
   Console.print(report.summary(shift))
-  exit_code
+  if operator.has_piped_mistake { 1 } else { exit_code }
 }
 
 fn main() -> u8 {

@@ -1,6 +1,7 @@
 // Talks with the operator: with a line editor at a terminal, and otherwise by plain lines.
 import io
 import screen_io
+import system
 import terminal
 import extra/prompt { LineResult }
 import extra/term_ui { Completions }
@@ -10,9 +11,11 @@ const reaction_time = 100ms
 
 pub type Operator {
   input: io.Reader,
-  is_at_terminal: Bool,
+  pub readonly is_at_terminal: Bool,
   has_editor: Bool,
   is_redirected: Bool,  // The operator is at a terminal, but standard output goes elsewhere.
+  plain_lines_read: Int = 0,
+  pub readonly has_piped_mistake: Bool = false,
 }
 
 pub type NoScreen {}
@@ -34,6 +37,26 @@ pub fn Operator.new() -> Operator {
 // Prints a line of the conversation, where the operator will see it.
 pub fn Operator.tell(self, text: Str) {
   if @is_redirected { io.print_error(text) } else { Console.print(text) }
+}
+
+// True if the input is piped, and no mistake has been noted in it.
+pub spec fn Operator.is_clean_pipe(self) -> Bool { not @is_at_terminal and not @has_piped_mistake }
+
+// A person can put a mistake right, but a pipe can't, so there it's reported and fails the run.
+pub fn Operator.note_mistake(edit self, description: Str) {
+  claim not @is_clean_pipe()
+
+  if @is_at_terminal { return }
+  Log.line("canister: {system.unquoted_line(description)}")
+  @has_piped_mistake = true
+}
+
+// Says why the latest line wasn't understood.
+pub fn Operator.reject_line(edit self, explanation: Str) {
+  claim not @is_clean_pipe()
+
+  @tell(explanation)
+  @note_mistake("line {@plain_lines_read}: {explanation}")
 }
 
 // A blank line takes a question's default, so it doesn't count until the question could be read.
@@ -58,6 +81,7 @@ fn Operator.read_entered_line(edit self) -> List<u8>? {
 fn Operator.ask_plainly(edit self, question: Str) -> Text? {
   @tell(question)
   line = try if @is_at_terminal { @read_entered_line() } else { @input.read_line() }
+  @plain_lines_read += 1
   line.utf8_lossy()
 }
 
@@ -87,6 +111,8 @@ pub fn Operator.ask(
   complete: fn(Str) -> Completions,
   suggestions: [Text] = [],
 ) -> LineResult {
+  claim @is_clean_pipe() == (old self).is_clean_pipe()
+
   if @has_editor {
     {
       return ask_in_editor(question, complete, suggestions)
@@ -112,6 +138,15 @@ pub fn Operator.confirm(edit self, question: Str) -> Bool {
   // It doesn't answer for the operator without asking.
   claim if succeeds { prompt.confirm called or Operator.ask_plainly called }
 
+  // In a pipe, any other answer than these is a mistake, and an earlier mistake isn't forgotten.
+  claim if @is_clean_pipe() {
+    every Operator.ask_plainly returned line {
+      if line is some(answer) { answer.trim().lower_ascii() is "y" | "yes" | "" | "n" | "no" }
+    }
+  }
+
+  claim if @is_clean_pipe() { (old self).is_clean_pipe() }
+
   // At a terminal, Enter alone is a no.
   claim before prompt.confirm(_, default) { default == false }
 
@@ -126,7 +161,7 @@ pub fn Operator.confirm(edit self, question: Str) -> Bool {
     match answer.trim().lower_ascii() {
       "y" | "yes" => return true
       "" | "n" | "no" => return false
-      else => @tell("Type yes or no.")
+      else => @reject_line("Type yes or no.")
     }
   }
 }

@@ -64,6 +64,8 @@ pub fn painted(shift: Shift, body: Body) -> Text {
 
 pub fn not_painted(body: Body) -> Text { "The {name(body)} was not painted." }
 
+pub fn left_waiting(body: Body) -> Text { "the input ended while the {name(body)} was waiting." }
+
 fn block_table(shift: Shift) -> Text {
   var rows: List<List<Text>> = [["Block", "Color", "Bodies"]]
   for index, block in shift.blocks {
