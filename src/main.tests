@@ -637,3 +637,34 @@ test "at a terminal, slips and a body that's left waiting don't fail the run" wi
     expect not started.terminal_output().contains("canister:")
   })
 }
+
+const end_question = "End the shift? [y/N]"
+
+test "one Ctrl-D too many doesn't end the shift" with scenarios {
+  with_console(() => {
+    started = start_command("", has_terminal: true)
+    enter_lines(started, ["red sedan", "", "red van"])
+    press(started, ctrl_d, "The red van was not painted.\nbody>")
+    for _ in 0..2 {
+      press(started, ctrl_d, end_question)
+      press(started, ctrl_d, "\nbody>")
+    }
+
+    press(started, "red van\r", "[extend]>")
+    expect screen(started).count("Advice for the red van: EXTEND block 1") == 2
+    wait(1s)
+    press(started, "\r", "base coat 4800 mL, clear coat 4600 mL, hardener 1650 mL.\nbody>")
+    press(started, ctrl_d, end_question)
+    press(
+      started,
+      "y\r",
+      """
+        Bodies: 2
+        Blocks: 1
+        Purges: 1
+        Paint used: base coat 3200 mL, clear coat 2400 mL, hardener 850 mL.
+        """,
+    )
+    expect started.wait_for_exit(1s) == 0
+  })
+}

@@ -17,6 +17,7 @@ Blocks: 1
 Purges: 1
 Paint used: base coat 1300 mL, clear coat 1100 mL, hardener 400 mL.
 """
+CTRL_D = "\x04"
 LOG = pathlib.Path("shift.log")
 
 
@@ -93,9 +94,27 @@ def check_no_screen(term):
     )
 
 
+def check_closed_terminal(trap, asks_to_end, exit_code):
+    console = Console(f'{trap} exec "$PROGRAM" > shift.log')
+    console.paint_red_sedan()
+    if asks_to_end:
+        console.press(CTRL_D, "End the shift? [y/N]")
+    os.close(console.terminal)
+    assert console.process.wait(20) == exit_code
+    assert LOG.read_text() == ONE_SEDAN
+
+
 signal.alarm(120)
+
+# The console would inherit a signal that this script's parent ignores.
+signal.signal(signal.SIGHUP, signal.SIG_DFL)
 
 for term in ["xterm", "dumb"]:
     check_redirected_output("> shift.log", term, summaries_shown=1)
     check_redirected_output("| tee shift.log", term, summaries_shown=2)
     check_no_screen(term)
+
+for asks_to_end in [False, True]:
+    check_closed_terminal("", asks_to_end, -signal.SIGHUP)
+    # With no SIGHUP, only its input tells the console that nobody is left to ask.
+    check_closed_terminal("trap '' HUP;", asks_to_end, 0)
