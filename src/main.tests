@@ -668,3 +668,54 @@ test "one Ctrl-D too many doesn't end the shift" with scenarios {
     expect started.wait_for_exit(1s) == 0
   })
 }
+
+type Presses = Int where 1 <= it <= 12
+type GapMs = Int where 0 <= it <= 200
+
+test "wherever Ctrl-D is pressed, and however often, the shift goes on as it was" (
+  presses: Presses,
+  gap: GapMs,
+) with scenarios {
+  stage = each(Stage.all)
+  with_console(() => {
+    started = start_with_red_van()
+    started.type_text(stage.keys.replace("\n", "\r"))
+    wait(1s)
+    for _ in 0..presses {
+      started.type_text(ctrl_d)
+      wait(Duration.from_ms(gap))
+    }
+
+    expect started.wait_for_exit(1s) is none
+
+    // Ctrl-C backs out of any question that's open.
+    press(started, "{ctrl_c}{ctrl_c}end\r", one_van_summary.trim_end())
+    expect started.wait_for_exit(1s) == 0
+  })
+}
+
+test "only a yes to the question ends the shift" with scenarios {
+  refusal = each("\r", "n\r", "No\r", ctrl_c, ctrl_d, "y{ctrl_c}")
+  yes = each("y\r", "YES\r")
+  with_console(() => {
+    started = start_with_red_van()
+    press(started, ctrl_d, end_question)
+    press(started, refusal, "\nbody>")
+    press(started, ctrl_d, end_question)
+    press(started, yes, one_van_summary.trim_end())
+    expect started.wait_for_exit(1s) == 0
+  })
+}
+
+test "a signal or a closed terminal ends the shift while that question waits" with scenarios {
+  (signal, exit_code) = each((some(SignalKind.hup), 129), (some(SignalKind.int), 130), (none, 0))
+  with_console(() => {
+    started = start_command("", has_piped_output: true, has_terminal: true)
+    enter_lines(started, ["red van", ""])
+    press(started, ctrl_d, end_question)
+    press(started, "y", "{end_question} y")
+    if signal is some(kind) { started.signal(kind) } else { started.close_input() }
+    expect started.wait_for_exit(1s) == exit_code
+    expect_one_van_logged(started)
+  })
+}
