@@ -10,8 +10,6 @@
 - **Which advice can be overridden?** Only the advice to extend. A new block is advised only when
   extending would spray the wrong color or run the canister dry, so that override is refused.
 - **Is paint that's left in the canister at a change used?** Not here, as SPEC.md's sum leaves it out.
-- **Should Ctrl-D ask before it ends the shift?** It doesn't, so one press too many after dropping a
-  body ends the shift, which can't be taken up again.
 
 ## Rules that must always hold
 1. A block is extended only if every component that the body needs is still in the canister.
@@ -25,11 +23,13 @@
 9. An operator at a terminal never accepts advice that wasn't put on their screen.
 10. A piped run that exits with 0 understood every line that it read, and painted every body that
     wasn't canceled.
+11. Where lines can be edited, no number of Ctrl-D presses ends the shift without a yes.
 
 ## Other rules
 - One run is one shift. Nothing is saved, and a body that has been painted can't be taken back.
-- The summary is also printed when the input ends, when it can't be read (exit code 1), and at
-  SIGINT, SIGTERM or SIGHUP. A body that's still waiting for its choice then isn't painted.
+- The summary is also printed when the input ends or the terminal goes away, when the input can't be
+  read (exit code 1), and at SIGINT, SIGTERM or SIGHUP. None of these asks first, and a body that's
+  still waiting for its choice isn't painted.
 - Case doesn't matter. A color, a model or a choice may be cut short if only one name begins that
   way, but `summary`, `help` and `end` have to be typed in full.
 - A line that isn't understood is explained and asked for again. At a terminal, it doesn't affect

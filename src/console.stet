@@ -168,9 +168,12 @@ pub fn run(edit operator: Operator, edit shift: Shift) {
     last Operator.ask returned :text(typed) and typed == line
   }
 
-  // The shift goes on until the operator or the input ends it.
+  // The shift goes on until the operator or the input ends it. A Ctrl-D in the editor needs a yes.
   claim if succeeds {
-    last commands.parse_command returned :keyword(:end) or last Operator.ask returned :eof
+    last commands.parse_command returned :keyword(:end)
+      or (last Operator.ask returned :eof
+        and (not operator.is_still_there()
+          or Operator.confirm(question: report.end_question) returned true))
   }
 
   claim if fails { Operator.ask failed _ or Operator.confirm failed _ }
@@ -189,7 +192,13 @@ pub fn run(edit operator: Operator, edit shift: Shift) {
     line = match operator.ask("body>", complete_command, suggestions) {
       :text(typed) => typed
       :interrupted => continue
-      :eof => return
+      :eof => {
+        if operator.is_still_there() and operator.confirm(report.end_question) { return }
+
+        // The terminal may also have gone away during the question.
+        if not operator.is_still_there() { return }
+        continue
+      }
     }
 
     command = commands.parse_command(line) catch mistake {

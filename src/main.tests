@@ -200,6 +200,7 @@ fn press(console: HostProcess, keys: Str, expected: Str) {
 const ctrl_c = "\u{3}"
 const ctrl_d = "\u{4}"
 const right_arrow = "\u{1b}[C"
+const end_question = "End the shift? [y/N]"
 
 // Starts the console at a terminal, and paints a red van.
 fn start_with_red_van() -> HostProcess {
@@ -220,7 +221,8 @@ test "colors and models complete as they're typed, and by Tab" with scenarios {
     press(started, "wh\tv\t\r", "[extend]>")
     expect screen(started).contains("body> white van\nAdvice for the white van")
     press(started, "\r", "hardener 1450 mL.\nbody>")
-    started.type_text(ctrl_d)
+    press(started, ctrl_d, end_question)
+    started.type_text("y\r")
     expect started.wait_for_exit(1s) == 0
     expect screen(started).contains("Bodies: 3\n")
   })
@@ -258,12 +260,13 @@ test "Ctrl-C drops a line or a waiting body, and the shift goes on" with scenari
   })
 }
 
-test "Ctrl-D drops a waiting body, and a second one ends the shift" with scenarios {
+test "Ctrl-D drops a waiting body, and a second one and a yes end the shift" with scenarios {
   with_console(() => {
     started = start_with_red_van()
     press(started, "red suv\r", "[extend]>")
     press(started, ctrl_d, "The red suv was not painted.\nbody>")
-    started.type_text(ctrl_d)
+    press(started, ctrl_d, end_question)
+    started.type_text("y\r")
     expect started.wait_for_exit(1s) == 0
     expect screen(started).contains(one_van_summary.trim_end())
   })
@@ -637,8 +640,6 @@ test "at a terminal, slips and a body that's left waiting don't fail the run" wi
     expect not started.terminal_output().contains("canister:")
   })
 }
-
-const end_question = "End the shift? [y/N]"
 
 test "one Ctrl-D too many doesn't end the shift" with scenarios {
   with_console(() => {

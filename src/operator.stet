@@ -1,10 +1,11 @@
 // Talks with the operator: with a line editor at a terminal, and otherwise by plain lines.
 import io
-import screen_io
+import screen_io { ScreenIo }
 import system
 import terminal
 import extra/prompt { LineResult }
 import extra/term_ui { Completions }
+import ./hangup { Hangup, HangupFlag, Watch }
 
 // Nobody reads a question and answers it this quickly.
 const reaction_time = 100ms
@@ -13,6 +14,7 @@ pub type Operator {
   input: io.Reader,
   pub readonly is_at_terminal: Bool,
   has_editor: Bool,
+  hangup: HangupFlag = HangupFlag.new(),
   is_redirected: Bool,  // The operator is at a terminal, but standard output goes elsewhere.
   plain_lines_read: Int = 0,
   pub readonly has_piped_mistake: Bool = false,
@@ -85,7 +87,8 @@ fn Operator.ask_plainly(edit self, question: Str) -> Text? {
   line.utf8_lossy()
 }
 
-fn ask_in_editor(
+fn Operator.ask_in_editor(
+  edit self,
   question: Str,
   complete: fn(Str) -> Completions,
   suggestions: [Text],
@@ -96,7 +99,7 @@ fn ask_in_editor(
   // This drops an early Enter without asking again, but only if no other key came before it.
   editor.drops_stray_enter = true
   asked_at = Clock.monotonic()
-  terminal.prompt(screen => with screen_io.ScreenIo = screen {
+  terminal.prompt(screen => with Hangup = edit @hangup, ScreenIo = screen, ScreenIo = Watch {} {
     loop {
       answer = editor.read(complete)
       if not (answer is :text(line) and is_stray_enter(line, asked_at)) { return answer }
@@ -115,7 +118,7 @@ pub fn Operator.ask(
 
   if @has_editor {
     {
-      return ask_in_editor(question, complete, suggestions)
+      return @ask_in_editor(question, complete, suggestions)
     } catch terminal.NoTerminal(_) {
       @has_editor = false
     }
@@ -123,6 +126,9 @@ pub fn Operator.ask(
 
   :text(@ask_plainly(question) else return :eof)
 }
+
+// After an answer of :eof, returns true if that was only a key, so that more can be asked.
+pub fn Operator.is_still_there(self) -> Bool { @has_editor and not @hangup.is_set }
 
 // True if the operator has said yes, in the line editor or as the latest plain line.
 spec fn said_yes() -> Bool {
@@ -151,9 +157,11 @@ pub fn Operator.confirm(edit self, question: Str) -> Bool {
   claim before prompt.confirm(_, default) { default == false }
 
   if @has_editor {
-    return terminal.prompt(screen => with screen_io.ScreenIo = screen {
-      prompt.confirm(question, false) catch screen_io.Interrupted(_) { false }
-    })
+    return terminal.prompt(
+      screen => with Hangup = edit @hangup, ScreenIo = screen, ScreenIo = Watch {} {
+        prompt.confirm(question, false) catch screen_io.Interrupted(_) { false }
+      }
+    )
   }
 
   loop {

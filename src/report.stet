@@ -51,6 +51,8 @@ pub fn cannot_extend(shift: Shift, body: Body) -> Text { "Can't extend, as {reas
 
 pub fn override_question() -> Text { "A new block purges {amounts(purge)}.\nOverride the advice?" }
 
+pub const end_question = "End the shift?"
+
 // Describes the shift just after this body was painted.
 pub fn painted(shift: Shift, body: Body) -> Text {
   proved require not shift.blocks.is_empty()
