@@ -1,15 +1,7 @@
 # Notes
 
 ## Open questions
-- **What are the plant's real figures?** SPEC.md names no colors, models or amounts. Those in
-  src/plant.stet are made up, and a body's needs depend on its model alone.
-- **What if the color stays the same, but the canister runs short?** The robot refills only at a
-  color change, so this counts as a change to the same color: a new block, a refill and a purge.
-- **Does the shift's first fill cost a purge?** It does here, since the console can't know what the
-  last shift left in the robot. So a shift has as many purges as blocks.
-- **Which advice can be overridden?** Only the advice to extend. A new block is advised only when
-  extending would spray the wrong color or run the canister dry, so that override is refused.
-- **Is paint that's left in the canister at a change used?** Not here, as SPEC.md's sum leaves it out.
+None.
 
 ## Rules that must always hold
 1. A block is extended only if every component that the body needs is still in the canister.
@@ -26,6 +18,12 @@
 11. Where lines can be edited, no number of Ctrl-D presses ends the shift without a yes.
 
 ## Other rules
+- The built-in colors, models and amounts are the made-up ones in src/plant.stet. A body's needs
+  depend on its model alone.
+- A canister that runs short in one color gets a new block, a refill and a purge.
+- The shift's first fill costs a purge, so a shift has as many purges as blocks.
+- Only the advice to extend can be overridden. Extending against the advice is refused.
+- Paint that's left in the canister at a change isn't counted as used.
 - One run is one shift. Nothing is saved, and a body that has been painted can't be taken back.
 - The summary is also printed when the input ends or the terminal goes away, when the input can't be
   read (exit code 1), and at SIGINT, SIGTERM or SIGHUP. None of these asks first, and a body that's
@@ -39,6 +37,8 @@
   second of it, doesn't accept it. A choice that's named may be typed ahead.
 - A terminal that can't edit lines (`TERM=dumb`) gets plain ones. There Ctrl-C is a SIGINT and Ctrl-D
   is the end of input, so either ends the shift at any prompt.
+- An output that goes to any terminal counts as the operator's screen. The console doesn't check
+  that it's the terminal that they're typing at.
 - A last piped line counts even if it has no line break. At a terminal, a line only counts at Enter.
 - Suggestions follow words in lower case, capitalized or in capitals, with one space between them.
   Tab completes any other spelling too.
