@@ -551,7 +551,9 @@ fn converse(setting: Str, remarks: [Remark], ending: Ending, is_redirected: Bool
   }
 
   match ending {
-    :types_end => enter_lines(started, ["no", "cancel", "end"])
+    // This backs out of any question. Ctrl-U erases an answer that the editor refused. It has a
+    // line to itself, since the fake dumb terminal passes it on as text.
+    :types_end => enter_lines(started, ["\u{15}", "no", "cancel", "end"])
     :input_closes => started.close_input()
     :terminated => started.signal(:term)
   }
