@@ -7,21 +7,27 @@ None.
 1. A block is extended only if every component that the body needs is still in the canister.
 2. No component of the canister's remaining paint ever goes below zero.
 3. A color change always refills the canister with the new color, less the purge.
-4. The summary's paint used equals the sum of every painted body's needs plus the purges.
+4. The summary's paint used equals every painted body's own needs plus the purges really taken.
 5. No body is painted in another color than its own.
-6. The console never advises a purge that isn't needed.
+6. The console never advises a purge that isn't needed: with any plant, extending is advised exactly
+   when the body has the block's color and fits.
 7. The advice is never overridden unless the operator was asked, and said yes.
 8. A body that the operator accepts is painted exactly once. Any other leaves the shift as it was.
 9. An operator at a terminal never accepts advice that wasn't put on their screen.
 10. A piped run that exits with 0 understood every line that it read, and painted every body that
     wasn't canceled.
 11. Where lines can be edited, no number of Ctrl-D presses ends the shift without a yes.
+12. A plant that's accepted can paint each of its bodies in a new block, whatever came before.
 
 ## Other rules
-- The built-in colors, models and amounts are the made-up ones in src/plant.stet. A body's needs
-  depend on its model alone.
+- `--plant FILE` replaces all the built-in figures, which are the made-up ones in src/plant.stet.
+- A body needs what the `needs` line for its color and model says, or else what its model does.
+- A new block takes the `change` from the open block's color to its own, or else the `change *` to
+  its own if the colors differ, or else the ordinary purge. A shift's first takes the ordinary one.
+- A bad plant file is refused before any input is read: with every bad line, or else with one reason.
+- Every summary ends with how much of the paint used was purged.
 - A canister that runs short in one color gets a new block, a refill and a purge.
-- The shift's first fill costs a purge, so a shift has as many purges as blocks.
+- The shift's first fill costs a purge, and one of 0 mL counts, so there are as many purges as blocks.
 - Only the advice to extend can be overridden. Extending against the advice is refused.
 - Paint that's left in the canister at a change isn't counted as used.
 - One run is one shift. Nothing is saved, and a body that has been painted can't be taken back.
@@ -30,6 +36,8 @@ None.
   still waiting for its choice isn't painted.
 - Case doesn't matter. A color, a model or a choice may be cut short if only one name begins that
   way, but `summary`, `help` and `end` have to be typed in full.
+- Names are listed in the plant's order. A whole name wins over a longer one that begins with it.
+- Messages give `red sedan` as their example, or the first color and model if the plant has none.
 - A line that isn't understood is explained and asked for again. At a terminal, it doesn't affect
   the exit code.
 - Declining an override leaves the body waiting for another choice.
