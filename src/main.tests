@@ -51,8 +51,21 @@ test "a short shift" with scenarios {
       Blocks: 2
       Purges: 2
       Paint used: base coat 4900 mL, clear coat 3800 mL, hardener 1350 mL.
+      Of that, purged: base coat 600 mL, clear coat 400 mL, hardener 200 mL.
 
       """
+  })
+}
+
+test "the summary ends with what was purged" with scenarios {
+  with_console(() => {
+    expect transcript(["red sedan", "", "blue van", ""]).ends_with("""
+      Paint used: base coat 3500 mL, clear coat 2600 mL, hardener 950 mL.
+      Of that, purged: base coat 600 mL, clear coat 400 mL, hardener 200 mL.
+
+      """)
+    expect transcript([])
+      .ends_with("Of that, purged: base coat 0 mL, clear coat 0 mL, hardener 0 mL.\n")
   })
 }
 
@@ -368,6 +381,7 @@ const one_van_summary = """
   Blocks: 1
   Purges: 1
   Paint used: base coat 2200 mL, clear coat 1500 mL, hardener 550 mL.
+  Of that, purged: base coat 300 mL, clear coat 200 mL, hardener 100 mL.
 
   """
 
@@ -501,6 +515,7 @@ const one_sedan_summary = """
   Blocks: 1
   Purges: 1
   Paint used: base coat 1300 mL, clear coat 1100 mL, hardener 400 mL.
+  Of that, purged: base coat 300 mL, clear coat 200 mL, hardener 100 mL.
 
   """
 
@@ -586,6 +601,7 @@ test "a piped body that isn't understood fails the run, which goes on" with scen
       Blocks: 1
       Purges: 1
       Paint used: base coat 2700 mL, clear coat 2300 mL, hardener 800 mL.
+      Of that, purged: base coat 300 mL, clear coat 200 mL, hardener 100 mL.
 
       """)
     expect ran.stderr
@@ -602,6 +618,7 @@ test "a piped choice or confirmation that isn't understood fails the run" with s
       Blocks: 2
       Purges: 2
       Paint used: base coat 3500 mL, clear coat 2600 mL, hardener 950 mL.
+      Of that, purged: base coat 600 mL, clear coat 400 mL, hardener 200 mL.
 
       """)
     expect ran.stderr == """
@@ -666,6 +683,7 @@ test "one Ctrl-D too many doesn't end the shift" with scenarios {
         Blocks: 1
         Purges: 1
         Paint used: base coat 3200 mL, clear coat 2400 mL, hardener 850 mL.
+        Of that, purged: base coat 300 mL, clear coat 200 mL, hardener 100 mL.
         """,
     )
     expect started.wait_for_exit(1s) == 0

@@ -26,6 +26,7 @@ pub type PlainShift {
   blocks: List<PlainBlock> = [],
   left: [Int; 3] = [0, 0, 0],
   used: [Int; 3] = [0, 0, 0],
+  purged: [Int; 3] = [0, 0, 0],
   pub readonly typed: List<Text> = [],
   pub readonly printed: List<Text> = ["Type each body's color and model, or help, summary or end."],
   pub readonly errors: List<Text> = [],
@@ -156,7 +157,9 @@ pub fn PlainShift.arrive(edit self, color: Str, model: Model, habit: Habit) {
     :started => {
       @blocks.push(PlainBlock { color, bodies: 0 })
       @left = [8000, 7000, 2500]
-      @draw([300, 200, 100])
+      purge = [300, 200, 100]
+      @draw(purge)
+      for i in 0..3 { @purged[i] += purge[i] }
     }
     :extended => {}
   }
@@ -184,6 +187,7 @@ fn PlainShift.summarize(edit self) {
   @printed.push("Blocks: {@blocks.size}")
   @printed.push("Purges: {@blocks.size}")
   @printed.push("Paint used: {in_words(@used)}")
+  @printed.push("Of that, purged: {in_words(@purged)}")
 }
 
 pub fn PlainShift.digress(edit self, aside: Aside) {

@@ -85,6 +85,7 @@ pub fn summary(shift: Shift) -> Text {
     Blocks: {shift.blocks.size}
     Purges: {shift.purges()}
     Paint used: {amounts(component => shift.used(component))}.
+    Of that, purged: {amounts(component => shift.purged(component))}.
     """
 }
 

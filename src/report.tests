@@ -46,6 +46,7 @@ test "the summary gives the blocks, the purges and the paint used" {
     Blocks: 2
     Purges: 2
     Paint used: base coat 4800 mL, clear coat 3900 mL, hardener 1350 mL.
+    Of that, purged: base coat 600 mL, clear coat 400 mL, hardener 200 mL.
     """
 }
 
@@ -56,6 +57,7 @@ test "an empty shift has used nothing" {
     Blocks: 0
     Purges: 0
     Paint used: base coat 0 mL, clear coat 0 mL, hardener 0 mL.
+    Of that, purged: base coat 0 mL, clear coat 0 mL, hardener 0 mL.
     """
 }
 

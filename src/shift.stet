@@ -80,10 +80,13 @@ pub fn Shift.body_count(self) -> Int {
 // Every block begins with a purge, including the first.
 pub fn Shift.purges(self) -> Int { @blocks.size }
 
+// Returns the milliliters that the purges have taken.
+pub fn Shift.purged(self, component: Component) -> Int { @purges() * purge(component) }
+
 // Returns the milliliters that have left the canister, going by its levels.
 pub fn Shift.used(self, component: Component) -> Int {
   // That's the sum of every painted body's needs, plus the purges.
-  claim result == @painted().sum(body => body.need(component)) + @purges() * purge(component)
+  claim result == @painted().sum(body => body.need(component)) + @purged(component)
 
   @blocks.sum(block => capacity(component) - block.left(component))
 }

@@ -13,6 +13,7 @@ Bodies: 1
 Blocks: 1
 Purges: 1
 Paint used: base coat 2200 mL, clear coat 1500 mL, hardener 550 mL.
+Of that, purged: base coat 300 mL, clear coat 200 mL, hardener 100 mL.
 """
 SIGNALS = [signal.SIGHUP, signal.SIGINT, signal.SIGTERM]
 

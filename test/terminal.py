@@ -16,6 +16,7 @@ Bodies: 1
 Blocks: 1
 Purges: 1
 Paint used: base coat 1300 mL, clear coat 1100 mL, hardener 400 mL.
+Of that, purged: base coat 300 mL, clear coat 200 mL, hardener 100 mL.
 """
 CTRL_D = "\x04"
 LOG = pathlib.Path("shift.log")
