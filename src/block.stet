@@ -1,18 +1,20 @@
 // A color block: a run of bodies that are painted from one fill of the canister.
-import ./paint { Component, Paint }
-import ./plant { Body, Color, capacity, purge }
+import ./paint { Amounts, Component, Paint }
+import ./plant { Body }
 
 // `remaining` is what's in the canister, or for a closed block, what was in it at the end.
 pub type Block {
-  pub readonly color: Color,
+  pub readonly color: Text,
+  pub readonly capacity: Amounts,
+  pub readonly purge: Amounts,
   pub readonly bodies: List<Body>,
   pub readonly remaining: Paint,
 }
   // No purge is spent on a block that paints nothing.
   claim not @bodies.is_empty()
 
-  // Each body takes some paint, so counting the bodies can't overflow.
-  claim @bodies.size <= capacity(:base)
+  // Each body takes some base coat, which limits their number.
+  claim @bodies.size <= @capacity.base
 
   // No body is painted in another color than its own.
   claim every body in @bodies { body.color == @color }
@@ -21,41 +23,46 @@ pub type Block {
   claim @remaining.base >= 0.0 and @remaining.clear >= 0.0 and @remaining.hardener >= 0.0
 
   // The canister holds exactly what the purge and the bodies have left of a full one.
-  claim is_left_by(@bodies, :base, @remaining.base)
-  claim is_left_by(@bodies, :clear, @remaining.clear)
-  claim is_left_by(@bodies, :hardener, @remaining.hardener)
+  claim is_level(@remaining.base, @capacity.base, demand(@purge, @bodies, :base))
+  claim is_level(@remaining.clear, @capacity.clear, demand(@purge, @bodies, :clear))
+  claim is_level(@remaining.hardener, @capacity.hardener, demand(@purge, @bodies, :hardener))
 
 // What a block of these bodies takes out of the canister.
-pub spec fn demand(bodies: [Body], component: Component) -> Int {
-  purge(component) + bodies.sum(body => body.need(component))
+pub spec fn demand(purge: Amounts, bodies: [Body], component: Component) -> Int {
+  purge.amount(component) + bodies.sum(body => body.needs.amount(component))
 }
 
-spec fn is_left_by(bodies: [Body], component: Component, amount: F64) -> Bool {
-  left = capacity(component) - demand(bodies, component)
-  0 <= left <= capacity(component) and amount == F64(left)
+spec fn is_level(amount: F64, full: Int, taken: Int) -> Bool {
+  0 <= taken <= full <= paint.max_milliliters and amount == F64(full - taken)
 }
-
-fn needs(body: Body) -> Paint { Paint.of(component => body.need(component)) }
 
 // Changes color: fills the canister with the body's color, purges, and paints the body.
-pub fn Block.start(body: Body) -> Block {
-  claim result.color == body.color and result.bodies == [body]
+pub fn Block.start(capacity: Amounts, purge: Amounts, body: Body) -> Block {
+  proved require every component in Component.all {
+    purge.amount(component) + body.needs.amount(component) <= capacity.amount(component)
+  }
 
-  refilled = Paint.of(capacity) - Paint.of(purge)
-  Block { color: body.color, bodies: [body], remaining: refilled - needs(body) }
+  claim result.color == body.color and result.bodies == [body]
+  claim result.capacity == capacity and result.purge == purge
+
+  remaining = Paint.of(capacity) - Paint.of(purge) - Paint.of(body.needs)
+  Block { color: body.color, capacity, purge, bodies: [body], remaining }
+}
+
+// True if a full canister has enough of this component for the block, and for this body too.
+pub spec fn Block.has_room(self, body: Body, component: Component) -> Bool {
+  demand(@purge, @bodies, component) + body.needs.amount(component) <= @capacity.amount(component)
 }
 
 // Returns whether the canister holds less of this component than the body needs.
 pub fn Block.lacks(self, body: Body, component: Component) -> Bool {
-  claim result == (demand(@bodies, component) + body.need(component) > capacity(component))
+  claim result == not @has_room(body, component)
 
-  @remaining.amount(component) < needs(body).amount(component)
+  @remaining.amount(component) < Paint.of(body.needs).amount(component)
 }
 
 pub fn Block.has_paint_for(self, body: Body) -> Bool {
-  claim result == every component in Component.all {
-    demand(@bodies, component) + body.need(component) <= capacity(component)
-  }
+  claim result == every component in Component.all { @has_room(body, component) }
 
   not Component.all.any(component => @lacks(body, component))
 }
@@ -63,22 +70,26 @@ pub fn Block.has_paint_for(self, body: Body) -> Bool {
 pub fn Block.extend(edit self, body: Body) {
   proved require body.color == @color and @has_paint_for(body)
   claim @color == old @color and @bodies == old @bodies + [body]
+  claim @capacity == old @capacity and @purge == old @purge
 
   // The same argument covers each component.
-  proof takes_exactly(@bodies, body, :base, @remaining.base)
-  proof takes_exactly(@bodies, body, :clear, @remaining.clear)        // As above.
-  proof takes_exactly(@bodies, body, :hardener, @remaining.hardener)  // As above.
+  proof takes_exactly(self, body, :base)
+  proof takes_exactly(self, body, :clear)     // As above.
+  proof takes_exactly(self, body, :hardener)  // As above.
   @bodies.push(body)
-  @remaining -= needs(body)
+  @remaining -= Paint.of(body.needs)
 }
 
 // Subtracting a body's need as a float doesn't round.
-proof fn takes_exactly(bodies: [Body], body: Body, component: Component, amount: F64) {
-  require is_left_by(bodies, component, amount)
-  require demand(bodies, component) + body.need(component) <= capacity(component)
-  claim is_left_by(bodies + [body], component, amount - F64(body.need(component)))
+proof fn takes_exactly(block: Block, body: Body, component: Component) {
+  require block.has_room(body, component)
+  claim is_level(
+    block.remaining.amount(component) - F64(body.needs.amount(component)),
+    block.capacity.amount(component),
+    demand(block.purge, block.bodies + [body], component),
+  )
 
-  subtracts_exactly(capacity(component) - demand(bodies, component), body.need(component))
+  subtracts_exactly(block.left(component), body.needs.amount(component))
 }
 
 proof fn subtracts_exactly(a: Int, b: Int) {
@@ -88,8 +99,8 @@ proof fn subtracts_exactly(a: Int, b: Int) {
 
 // Returns the milliliters that are in the canister.
 pub fn Block.left(self, component: Component) -> Int {
-  claim result == capacity(component) - demand(@bodies, component)
-  claim 0 <= result <= capacity(component)
+  claim result == @capacity.amount(component) - demand(@purge, @bodies, component)
+  claim 0 <= result <= @capacity.amount(component)
   claim never panics
 
   @remaining.amount(component).to_int() else panic("a canister holds a finite amount")

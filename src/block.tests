@@ -1,10 +1,12 @@
-import ./plant { Model }
+import ./fixtures { Model, built_in, built_in_body }
 
-fn red(model: Model) -> Body { Body { color: :red, model } }
+fn red(model: Model) -> Body { built_in_body(:red, model) }
+
+fn start(body: Body) -> Block { Block.start(built_in.capacity, built_in.purge, body) }
 
 // Returns a block that has taken as many bodies of this model as it can.
 fn filled_with(model: Model) -> Block {
-  var block = Block.start(red(model))
+  var block = start(red(model))
   while block.has_paint_for(red(model)) { block.extend(red(model)) }
   block
 }
@@ -14,13 +16,13 @@ fn shortages(block: Block, model: Model) -> List<Component> {
 }
 
 test "a block starts with a full canister, less the purge and its first body" {
-  block = Block.start(red(:sedan))
-  expect block.color == :red
+  block = start(red(:sedan))
+  expect block.color == "red"
   expect block.remaining == Paint { base: 6700, clear: 5900, hardener: 2100 }
 }
 
 test "each body takes its needs out of the canister" {
-  var block = Block.start(red(:sedan))
+  var block = start(red(:sedan))
   block.extend(red(:van))
   expect Component.all.map(component => block.left(component)) == [4800, 4600, 1650]
 }

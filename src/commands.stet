@@ -1,6 +1,6 @@
 // What the operator types. Case doesn't matter, and a color, a model or a choice may be cut short
 // as long as only one name begins that way.
-import ./plant { Body, Color, Model }
+import ./plant { Body, Plant }
 import ./shift { Action }
 
 // These have to be typed in full, so that a slip of the finger can't end the shift.
@@ -15,9 +15,6 @@ pub type Choice = paint(Action) | cancel
 // A line that can't be understood.
 pub type Mistake { pub message: Text }
 
-pub fn color_names() -> List<Text> { Color.all.map(color => "{color.name}") }
-pub fn model_names() -> List<Text> { Model.all.map(model => "{model.name}") }
-
 // Returns the position of the name that `word` is, or is short for.
 fn find_name(word: Str, names: [Text], noun: Str) -> Size {
   if names.find_where(name => name == word) is some(exact) { return exact }
@@ -31,17 +28,21 @@ fn find_name(word: Str, names: [Text], noun: Str) -> Size {
     else fail Mistake { message: "Unknown {noun}. The {noun}s are {names.join(", ")}." }
 }
 
-pub fn parse_command(line: Str) -> Command {
+pub fn parse_command(line: Str, plant: Plant) -> Command {
+  claim if succeeds and result is :arrival(body) { plant.makes(body) }
+
   typed = line.trim().lower_ascii()
   if typed.is_empty() { return :blank }
   if Keyword.from_name(typed) is some(keyword) { return :keyword(keyword) }
 
   [color, model] = typed.words().list()
     else fail Mistake { message: "Type a color and a model, such as red sedan, or type help." }
-  :arrival(Body {
-    color: Color.all[find_name(color, color_names(), "color")],
-    model: Model.all[find_name(model, model_names(), "model")],
-  })
+  :arrival(
+    plant.body(
+      plant.colors[find_name(color, plant.colors, "color")],
+      plant.models[find_name(model, plant.model_names(), "model")],
+    )
+  )
 }
 
 // A blank line accepts the advice.

@@ -1,7 +1,11 @@
-fn arrival(color: Color, model: Model) -> Command { :arrival(Body { color, model }) }
+import ./fixtures { Color, Model, built_in, built_in_body }
+
+fn parse(line: Str) -> Command { parse_command(line, built_in) }
+
+fn arrival(color: Color, model: Model) -> Command { :arrival(built_in_body(color, model)) }
 
 fn complaint(line: Str) -> Text {
-  _ = parse_command(line) catch mistake { return mistake.message }
+  _ = parse(line) catch mistake { return mistake.message }
   "accepted"
 }
 
@@ -11,13 +15,13 @@ fn short_forms(name: Str) -> List<Text> { List.filled_by(name.size - 1, at => "{
 test "every color and model can be typed" {
   color = each(Color.all)
   model = each(Model.all)
-  expect parse_command("{color.name} {model.name}") == arrival(color, model)
+  expect parse("{color.name} {model.name}") == arrival(color, model)
 }
 
 test "case and spacing don't matter, and names can be cut short" {
-  expect parse_command("  RED \t Sedan ") == arrival(:red, :sedan)
-  expect parse_command("blu v") == arrival(:blue, :van)
-  expect parse_command(" \t") == :blank
+  expect parse("  RED \t Sedan ") == arrival(:red, :sedan)
+  expect parse("blu v") == arrival(:blue, :van)
+  expect parse(" \t") == :blank
 }
 
 test "a name is never guessed" {
@@ -35,7 +39,7 @@ test "every short form means its own name, unless two names share it" {
       if short is "b" | "bl" | "g" | "gr" {
         expect complaint("{short} van").starts_with("Which color")
       } else {
-        expect parse_command("{short} van") == arrival(color, :van)
+        expect parse("{short} van") == arrival(color, :van)
       }
     }
   }
@@ -45,7 +49,7 @@ test "every short form means its own name, unless two names share it" {
       if short == "s" {
         expect complaint("red {short}").starts_with("Which model")
       } else {
-        expect parse_command("red {short}") == arrival(:red, model)
+        expect parse("red {short}") == arrival(:red, model)
       }
     }
   }
@@ -57,11 +61,11 @@ test "a body is two words" {
 }
 
 test "keywords are typed in full" {
-  expect parse_command("End ") == :keyword(:end)
-  expect parse_command("summary") == :keyword(:summary)
-  expect parse_command("HELP") == :keyword(:help)
+  expect parse("End ") == :keyword(:end)
+  expect parse("summary") == :keyword(:summary)
+  expect parse("HELP") == :keyword(:help)
   for keyword in Keyword.all {
-    for short in short_forms(keyword.name) { expect parse_command(short) fails Mistake { .. } }
+    for short in short_forms(keyword.name) { expect parse(short) fails Mistake { .. } }
   }
 }
 

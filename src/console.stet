@@ -110,13 +110,15 @@ fn choose_action(edit operator: Operator, shift: Shift, body: Body) -> Action? {
 
     if not shift.allows(body, action) {
       operator.tell(report.cannot_extend(shift, body))
-    } else if operator.confirm(report.override_question()) {
+    } else if operator.confirm(report.override_question(shift)) {
       return action
     }
   }
 }
 
 fn handle_arrival(edit operator: Operator, edit shift: Shift, body: Body) {
+  proved require shift.plant.makes(body)
+
   // The advice is only overridden after a yes that was given for this body.
   claim before Shift.paint(before_painting, painted, action) {
     painted == body
@@ -164,7 +166,7 @@ pub fn run(edit operator: Operator, edit shift: Shift) {
   proved require shift.blocks.is_empty()
   claim never uses Shift.paint except [handle_arrival]
   claim never uses Console except [Operator.tell, terminal.prompt, screen_io.ScreenIo]
-  claim before commands.parse_command(line) {
+  claim before commands.parse_command(line, _) {
     last Operator.ask returned :text(typed) and typed == line
   }
 
@@ -184,12 +186,13 @@ pub fn run(edit operator: Operator, edit shift: Shift) {
   claim if succeeds and operator.is_clean_pipe() { is_nothing_lost() }
 
   operator.tell("Type each body's color and model, or help, summary or end.")
-  suggestions = body_suggestions()
+  suggestions = body_suggestions(shift.plant)
   loop {
     invariant is_as_chosen(shift)
     invariant if operator.is_clean_pipe() { is_nothing_lost() }
 
-    line = match operator.ask("body>", complete_command, suggestions) {
+    answer = operator.ask("body>", typed => complete_command(typed, shift.plant), suggestions)
+    line = match answer {
       :text(typed) => typed
       :interrupted => continue
       :eof => {
@@ -201,7 +204,7 @@ pub fn run(edit operator: Operator, edit shift: Shift) {
       }
     }
 
-    command = commands.parse_command(line) catch mistake {
+    command = commands.parse_command(line, shift.plant) catch mistake {
       operator.reject_line(mistake.message)
       continue
     }
@@ -209,7 +212,7 @@ pub fn run(edit operator: Operator, edit shift: Shift) {
     match command {
       :arrival(body) => handle_arrival(edit operator, edit shift, body)
       :keyword(:summary) => operator.tell(report.summary(shift))
-      :keyword(:help) => operator.tell(report.help())
+      :keyword(:help) => operator.tell(report.help(shift.plant))
       :keyword(:end) => return
       :blank => {}
     }

@@ -7,6 +7,7 @@ import sockets
 import tasks
 import ./console
 import ./operator { Operator }
+import ./plant { Plant }
 import ./report
 import ./shift { Shift }
 
@@ -19,7 +20,7 @@ data Options {}
 
 Options is cli.Cli
 
-fn run_shift(edit operator: Operator) -> u8 {
+fn run_shift(edit operator: Operator, take plant: Plant) -> u8 {
   // However the conversation ends, a summary is printed after it.
   claim succeeds
   claim last report.summary returned summary and Console.print(summary) called
@@ -29,7 +30,7 @@ fn run_shift(edit operator: Operator) -> u8 {
   // A piped run only succeeds if it lost no body.
   claim if result == 0 and not operator.is_at_terminal { console.is_nothing_lost() }
 
-  var shift = Shift.new(), exit_code: u8 = 0
+  var shift = Shift.new(plant), exit_code: u8 = 0
   console.run(edit operator, edit shift) catch e {
     exit_code = if tasks.is_canceled() { 1 } else { io.report(1, "canister: {e}") }
   }
@@ -44,7 +45,7 @@ fn main() -> u8 {
   var operator = Operator.new() catch e { return io.report(2, "canister: {e}") }
 
   (exit_code, received) =
-    sockets.until_signal([:int, :term, :hup], 5s, () => run_shift(edit operator))
+    sockets.until_signal([:int, :term, :hup], 5s, () => run_shift(edit operator, Plant.built_in()))
   if received is some(signal) { Signals.exit_with_signal(signal) }
   exit_code
 }

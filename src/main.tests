@@ -6,9 +6,9 @@ import extra/tui
 import server/scenarios {
   CommandResult, HostProcess, becomes_true, run_command, start_command, wait,
 }
+import ./fixtures { Color, Model, built_in }
 import ./operator { Operator }
 import ./plain_shift { Aside, Finish, Habit, PlainShift }
-import ./plant { Color, Model }
 
 fn with_console(scene: fn()) { scenarios.run(main, autostart: false, scene) }
 
@@ -500,7 +500,7 @@ test "if the input can't be read, the summary is printed and a waiting body isn'
   stage = each(Stage.all)
   Stdin.unread = copy "red van\n\n{stage.keys}".bytes
   var broken = Operator.new()
-  expect run_shift(edit broken) == 1
+  expect run_shift(edit broken, built_in) == 1
   output = Stdout.out.utf8_lossy()
   expect output.ends_with("{stage.prompt}\n{one_van_summary}")
   expect_one_van(output)

@@ -6,18 +6,34 @@ pub table Component | label: Str {
   hardener          | "hardener"
 }
 
+pub const max_milliliters = 1_000_000
+
+pub type Milliliters = Int where 0 <= it <= max_milliliters
+
+// One of a plant's figures.
+pub data Amounts { base: Milliliters, clear: Milliliters, hardener: Milliliters }
+
+pub fn Amounts.amount(self, component: Component) -> Milliliters {
+  // Every proof about amounts goes through here, so these tie each one to its own figure.
+  claim if component == :base { result == @base }
+  claim if component == :clear { result == @clear }
+  claim if component == :hardener { result == @hardener }
+
+  match component {
+    :base => @base
+    :clear => @clear
+    :hardener => @hardener
+  }
+}
+
 // An amount of each component, in milliliters. A vector's fields have to be floats, but they only
 // ever hold whole numbers, so subtracting them never rounds.
 pub data Paint { base: F64, clear: F64, hardener: F64 }
 
 pub Paint is vector
 
-pub fn Paint.of(milliliters: fn(Component) -> Int) -> Paint {
-  Paint {
-    base: F64(milliliters(:base)),
-    clear: F64(milliliters(:clear)),
-    hardener: F64(milliliters(:hardener)),
-  }
+pub fn Paint.of(amounts: Amounts) -> Paint {
+  Paint { base: F64(amounts.base), clear: F64(amounts.clear), hardener: F64(amounts.hardener) }
 }
 
 pub fn Paint.amount(self, component: Component) -> F64 {

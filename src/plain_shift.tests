@@ -1,7 +1,7 @@
 // A plain model of the console, in whole numbers. It works out the lines that an operator types,
 // and every line that should be printed in reply when they're piped in. It shares no code with the
 // console.
-import ./plant { Model }
+import ./fixtures { Model }
 
 // What the operator does once the advice is shown.
 pub type Habit =

@@ -1,46 +1,44 @@
-// The plant's figures: what it paints, and with how much. All amounts are whole milliliters.
-import ./paint { Component }
+// A plant's figures: what it paints, and with how much.
+import ./paint { Amounts }
 
-pub type Color = black | blue | gray | green | red | silver | white
+// Every body takes some base coat.
+pub type Needs = Amounts where it.base > 0
 
-// What one body of each model needs.
-pub table Model | base: Int | clear: Int | hardener: Int {
-  coupe         | 900       | 1000       | 300
-  hatchback     | 800       | 700        | 250
-  pickup        | 1300      | 1100       | 500
-  sedan         | 1000      | 900        | 300
-  suv           | 1400      | 1200       | 400
-  van           | 1900      | 1300       | 450
-}
+pub data Model { name: Text, needs: Needs }
 
-pub data Body { color: Color, model: Model }
+pub data Body { color: Text, model: Text, needs: Needs }
 
-// What a full canister holds.
-pub table capacity(component: Component) -> Int {
-  :base     => 8000
-  :clear    => 7000
-  :hardener => 2500
-}
+pub data Plant {
+  capacity: Amounts,  // What a full canister holds.
+  purge: Amounts,     // What a purge takes out of a canister that has just been filled.
+  colors: List<Text>,
+  models: List<Model>,
+} where not colors.is_empty() and not models.is_empty()
 
-// What a purge takes out of a canister that has just been filled.
-pub table purge(component: Component) -> Int {
-  :base     => 300
-  :clear    => 200
-  :hardener => 100
-}
-
-pub fn Body.need(self, component: Component) -> Int {
-  // Every proof about amounts goes through here, so these tie each one to the model's own figure.
-  claim if component == :base { result == @model.base }
-  claim if component == :clear { result == @model.clear }
-  claim if component == :hardener { result == @model.hardener }
-
-  // Every body takes some of each component, and can be painted from a fresh canister.
-  claim 0 < result <= capacity(component) - purge(component)
-
-  match component {
-    :base => @model.base
-    :clear => @model.clear
-    :hardener => @model.hardener
+// These figures are made up.
+pub fn Plant.built_in() -> Plant {
+  Plant {
+    capacity: Amounts { base: 8000, clear: 7000, hardener: 2500 },
+    purge: Amounts { base: 300, clear: 200, hardener: 100 },
+    colors: ["black", "blue", "gray", "green", "red", "silver", "white"],
+    models: [
+      Model { name: "coupe", needs: Amounts { base: 900, clear: 1000, hardener: 300 } },
+      Model { name: "hatchback", needs: Amounts { base: 800, clear: 700, hardener: 250 } },
+      Model { name: "pickup", needs: Amounts { base: 1300, clear: 1100, hardener: 500 } },
+      Model { name: "sedan", needs: Amounts { base: 1000, clear: 900, hardener: 300 } },
+      Model { name: "suv", needs: Amounts { base: 1400, clear: 1200, hardener: 400 } },
+      Model { name: "van", needs: Amounts { base: 1900, clear: 1300, hardener: 450 } },
+    ],
   }
+}
+
+pub fn Plant.model_names(self) -> List<Text> { @models.map(model => model.name) }
+
+pub fn Plant.body(self, color: Str, model: Model) -> Body {
+  Body { color, model: model.name, needs: model.needs }
+}
+
+// True if this is one of the plant's bodies, with the plant's figures for it.
+pub spec fn Plant.makes(self, body: Body) -> Bool {
+  @colors.has(body.color) and any model in @models { body == @body(body.color, model) }
 }

@@ -1,16 +1,17 @@
 // What the console says. No text here ends with a line break.
 import unicode
 import ./block { Block }
-import ./paint { Component }
-import ./plant { Body, Model, capacity, purge }
-import ./commands
+import ./paint { Amounts, Component }
+import ./plant { Body, Plant }
 import ./shift { Shift }
 
 fn amounts(milliliters: fn(Component) -> Int) -> Text {
   Component.all.map(component => "{component.label} {milliliters(component)} mL").join(", ")
 }
 
-fn name(body: Body) -> Text { "{body.color.name} {body.model.name}" }
+fn figures(given: Amounts) -> Text { amounts(component => given.amount(component)) }
+
+fn name(body: Body) -> Text { "{body.color} {body.model}" }
 
 fn open_block(shift: Shift) -> read Block {
   proved require not shift.blocks.is_empty()
@@ -23,7 +24,8 @@ fn shortages(block: Block, body: Body) -> Text {
   Component.all
     .filter(component => block.lacks(body, component))
     .map(component => {
-      "\n  {component.label}: {block.left(component)} mL left, {body.need(component)} mL needed"
+      needed = body.needs.amount(component)
+      "\n  {component.label}: {block.left(component)} mL left, {needed} mL needed"
     })
     .join("")
 }
@@ -33,7 +35,7 @@ fn reason(shift: Shift, body: Body) -> Text {
   match shift.advise(body) {
     :fits => "there is enough paint."
     :first_body => "no block is open."
-    :other_color => "the open block is {open_block(shift).color.name}."
+    :other_color => "the open block is {open_block(shift).color}."
     :short_of_paint => "the canister is short:{shortages(open_block(shift), body)}"
   }
 }
@@ -49,7 +51,9 @@ pub fn advice(shift: Shift, body: Body) -> Text {
 
 pub fn cannot_extend(shift: Shift, body: Body) -> Text { "Can't extend, as {reason(shift, body)}" }
 
-pub fn override_question() -> Text { "A new block purges {amounts(purge)}.\nOverride the advice?" }
+pub fn override_question(shift: Shift) -> Text {
+  "A new block purges {figures(shift.plant.purge)}.\nOverride the advice?"
+}
 
 pub const end_question = "End the shift?"
 
@@ -71,7 +75,7 @@ pub fn left_waiting(body: Body) -> Text { "the input ended while the {name(body)
 fn block_table(shift: Shift) -> Text {
   var rows: List<List<Text>> = [["Block", "Color", "Bodies"]]
   for index, block in shift.blocks {
-    rows.push(["{index + 1}", block.color.name, "{block.bodies.size}"])
+    rows.push(["{index + 1}", block.color, "{block.bodies.size}"])
   }
 
   unicode.format_table(rows, [:right, :left, :right])
@@ -89,23 +93,24 @@ pub fn summary(shift: Shift) -> Text {
     """
 }
 
-fn needs_table() -> Text {
+fn needs_table(plant: Plant) -> Text {
   var rows: List<List<Text>> = [["Model", "Base coat", "Clear coat", "Hardener"]]
-  for model in Model.all {
-    rows.push([model.name, "{model.base} mL", "{model.clear} mL", "{model.hardener} mL"])
+  for model in plant.models {
+    needs = model.needs
+    rows.push([model.name, "{needs.base} mL", "{needs.clear} mL", "{needs.hardener} mL"])
   }
 
   unicode.format_table(rows, [:left, :right, :right, :right])
 }
 
-pub fn help() -> Text {
+pub fn help(plant: Plant) -> Text {
   """
     Type each body's color and model, such as red sedan. Then press Enter to take
     the advice, or type extend, new or cancel. Between bodies, summary shows the
     shift so far, and end shows it and quits.
-    Colors: {commands.color_names().join(", ")}.
-    {needs_table().trim_end()}
-    Full canister: {amounts(capacity)}.
-    Purge: {amounts(purge)}.
+    Colors: {plant.colors.join(", ")}.
+    {needs_table(plant).trim_end()}
+    Full canister: {figures(plant.capacity)}.
+    Purge: {figures(plant.purge)}.
     """
 }

@@ -1,21 +1,21 @@
-import ./plant { Color }
+import ./fixtures { Color, Model, built_in, built_in_body }
 
-fn red(model: Model) -> Body { Body { color: :red, model } }
+fn red(model: Model) -> Body { built_in_body(:red, model) }
 
 fn shift_of(bodies: [Body]) -> Shift {
-  var shift = Shift.new()
+  var shift = Shift.new(built_in)
   for body in bodies { shift.paint(body, shift.advise(body).action) }
   shift
 }
 
 test "the advice names the body, the action and the reason" {
-  expect advice(Shift.new(), red(:van))
+  expect advice(Shift.new(built_in), red(:van))
     == "Advice for the red van: start a NEW block, as no block is open."
 
   shift = shift_of([red(:van)])
   expect advice(shift, red(:suv))
     == "Advice for the red suv: EXTEND block 1, as there is enough paint."
-  expect advice(shift, Body { color: :blue, model: :suv })
+  expect advice(shift, built_in_body(:blue, :suv))
     == "Advice for the blue suv: start a NEW block, as the open block is red."
 }
 
@@ -37,7 +37,7 @@ test "a painted body is followed by what remains" {
 }
 
 test "the summary gives the blocks, the purges and the paint used" {
-  expect summary(shift_of([red(:van), red(:suv), Body { color: :silver, model: :coupe }])) == """
+  expect summary(shift_of([red(:van), red(:suv), built_in_body(:silver, :coupe)])) == """
     Shift summary
     Block  Color   Bodies
         1  red          2
@@ -51,7 +51,7 @@ test "the summary gives the blocks, the purges and the paint used" {
 }
 
 test "an empty shift has used nothing" {
-  expect summary(Shift.new()) == """
+  expect summary(Shift.new(built_in)) == """
     Shift summary
     Bodies: 0
     Blocks: 0
@@ -63,7 +63,7 @@ test "an empty shift has used nothing" {
 
 // The proofs hold for any figures, so this is what notices a slip in src/plant.stet's tables.
 test "help lists the figures" {
-  expect help() == """
+  expect help(built_in) == """
     Type each body's color and model, such as red sedan. Then press Enter to take
     the advice, or type extend, new or cancel. Between bodies, summary shows the
     shift so far, and end shows it and quits.
@@ -81,9 +81,14 @@ test "help lists the figures" {
 }
 
 test "every line fits a terminal of 80 columns" {
-  shift = shift_of([Body { color: each(Color.all), model: :sedan }; 7])
-  body = Body { color: each(Color.all), model: each(Model.all) }
-  for text in [advice(shift, body), painted(shift, body), override_question(), help()] {
+  shift = shift_of([built_in_body(each(Color.all), :sedan); 7])
+  body = built_in_body(each(Color.all), each(Model.all))
+  for text in [
+    advice(shift, body),
+    painted(shift, body),
+    override_question(shift),
+    help(built_in),
+  ] {
     for line in text.lines() { expect line.size <= 80 }
   }
 }

@@ -1,7 +1,7 @@
 // A shift: the blocks painted so far, the advice for the next body, and the totals.
-import ./block { Block, demand }
+import ./block { Block }
 import ./paint { Component }
-import ./plant { Body, capacity, purge }
+import ./plant { Body, Plant }
 
 // What is done with a body: it extends the open block, or starts a new one.
 pub type Action = extend | new
@@ -15,15 +15,19 @@ pub table Advice | action: Action {
 }
 
 // The last block is the open one.
-pub type Shift { pub readonly blocks: List<Block> = [] }
+pub type Shift { pub readonly plant: Plant, pub readonly blocks: List<Block> = [] }
+  // Each block begins with a full canister and a purge, by the plant's figures.
+  claim every block in @blocks {
+    block.capacity == @plant.capacity and block.purge == @plant.purge
+  }
 
 // Every body that has been painted, in order.
 pub spec fn Shift.painted(self) -> [Body] { @blocks.flat_map(block => block.bodies) }
 
-pub fn Shift.new() -> Shift {
+pub fn Shift.new(take plant: Plant) -> Shift {
   claim result.blocks.is_empty() and result.purges() == 0
 
-  Shift {}
+  Shift { plant }
 }
 
 pub fn Shift.advise(self, body: Body) -> Advice {
@@ -31,9 +35,7 @@ pub fn Shift.advise(self, body: Body) -> Advice {
   claim (result.action == :extend)
     == (@blocks.last() is some(open)
       and open.color == body.color
-      and every component in Component.all {
-        demand(open.bodies, component) + body.need(component) <= capacity(component)
-      })
+      and every component in Component.all { open.has_room(body, component) })
 
   // The reason that's given is the true one.
   claim (result == :first_body) == @blocks.is_empty()
@@ -52,7 +54,7 @@ pub fn Shift.allows(self, body: Body, action: Action) -> Bool {
 }
 
 pub fn Shift.paint(edit self, body: Body, action: Action) {
-  proved require @allows(body, action)
+  proved require @plant.makes(body) and @allows(body, action)
 
   // The body is counted once, and costs a purge only if it starts a block.
   claim @painted() == (old self).painted() + [body]
@@ -66,14 +68,14 @@ pub fn Shift.paint(edit self, body: Body, action: Action) {
 
   match action {
     :extend => @blocks[@blocks.size - 1].extend(body)
-    :new => @blocks.push(Block.start(body))
+    :new => @blocks.push(Block.start(@plant.capacity, @plant.purge, body))
   }
 }
 
 pub fn Shift.body_count(self) -> Int {
   claim result == @painted().size
 
-  proof sum_bounds(@blocks, block => block.bodies.size, 1, capacity(:base))
+  proof sum_bounds(@blocks, block => block.bodies.size, 1, @plant.capacity.base)
   @blocks.sum(block => block.bodies.size)
 }
 
@@ -81,12 +83,14 @@ pub fn Shift.body_count(self) -> Int {
 pub fn Shift.purges(self) -> Int { @blocks.size }
 
 // Returns the milliliters that the purges have taken.
-pub fn Shift.purged(self, component: Component) -> Int { @purges() * purge(component) }
+pub fn Shift.purged(self, component: Component) -> Int {
+  @blocks.sum(block => block.purge.amount(component))
+}
 
 // Returns the milliliters that have left the canister, going by its levels.
 pub fn Shift.used(self, component: Component) -> Int {
   // That's the sum of every painted body's needs, plus the purges.
-  claim result == @painted().sum(body => body.need(component)) + @purged(component)
+  claim result == @painted().sum(body => body.needs.amount(component)) + @purged(component)
 
-  @blocks.sum(block => capacity(component) - block.left(component))
+  @blocks.sum(block => block.capacity.amount(component) - block.left(component))
 }

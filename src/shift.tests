@@ -1,14 +1,14 @@
-import ./plant { Color, Model }
+import ./fixtures { Color, Model, built_in, built_in_body }
 
 fn Shift.follow_advice(edit self, color: Color, model: Model) -> Advice {
-  body = Body { color, model }
+  body = built_in_body(color, model)
   advice = @advise(body)
   @paint(body, advice.action)
   advice
 }
 
 test "the advice gives its reason" {
-  var shift = Shift.new()
+  var shift = Shift.new(built_in)
   expect shift.follow_advice(:red, :sedan) == :first_body
   expect shift.follow_advice(:blue, :van) == :other_color
   for _ in 0..3 { expect shift.follow_advice(:blue, :van) == :fits }
@@ -17,18 +17,18 @@ test "the advice gives its reason" {
 }
 
 test "a color that comes back starts another block" {
-  var shift = Shift.new()
+  var shift = Shift.new(built_in)
   for color in [Color.red, :blue, :red] { expect shift.follow_advice(color, :suv).action == :new }
   expect shift.purges() == 3
 }
 
 test "extending is only allowed when it's advised" {
-  var shift = Shift.new()
-  red_van = Body { color: :red, model: :van }
+  var shift = Shift.new(built_in)
+  red_van = built_in_body(:red, :van)
   expect not shift.allows(red_van, :extend)
   shift.paint(red_van, :new)
   expect shift.allows(red_van, :extend) and shift.allows(red_van, :new)
-  expect not shift.allows(Body { color: :blue, model: :van }, :extend)
+  expect not shift.allows(built_in_body(:blue, :van), :extend)
   for _ in 0..3 { shift.paint(red_van, :extend) }
   expect not shift.allows(red_van, :extend)
 }
@@ -37,9 +37,9 @@ test "extending is only allowed when it's advised" {
 data Arrival { is_red: Bool, model: Model, wants_new_block: Bool }
 
 test "the totals are the bodies' needs plus the purges" (arrivals: List<Arrival>) {
-  var shift = Shift.new(), purges = 0
+  var shift = Shift.new(built_in), purges = 0
   for arrival in arrivals {
-    body = Body { color: if arrival.is_red { :red } else { :blue }, model: arrival.model }
+    body = built_in_body(if arrival.is_red { :red } else { :blue }, arrival.model)
     action = if arrival.wants_new_block { Action.new } else { shift.advise(body).action }
     shift.paint(body, action)
     if action == :new { purges += 1 }
