@@ -110,7 +110,7 @@ fn choose_action(edit operator: Operator, shift: Shift, body: Body) -> Action? {
 
     if not shift.allows(body, action) {
       operator.tell(report.cannot_extend(shift, body))
-    } else if operator.confirm(report.override_question(shift)) {
+    } else if operator.confirm(report.override_question(shift, body)) {
       return action
     }
   }

@@ -1,4 +1,5 @@
 // Plants and bodies that the tests of several modules use.
+import ./paint { Amounts, Milliliters }
 import ./plant { Body, Plant }
 
 pub type Color = black | blue | gray | green | red | silver | white
@@ -17,4 +18,32 @@ pub const built_in = Plant.built_in()
 
 pub fn built_in_body(color: Color, model: Model) -> Body {
   built_in.body(color.name, built_in.models[Int(model)])
+}
+
+pub fn ml(base: Milliliters, clear: Milliliters, hardener: Milliliters) -> Amounts {
+  Amounts { base, clear, hardener }
+}
+
+// Its white is a solid color, and takes a longer purge.
+pub const line_2 = Plant {
+  capacity: ml(6000, 5000, 2000),
+  purge: ml(300, 200, 100),
+  colors: ["white", "red-pearl", "red", "black"],
+  models: [
+    plant.Model { name: "sedan", needs: ml(1000, 900, 300) },
+    plant.Model { name: "van", needs: ml(1900, 1300, 450) },
+  ],
+  needs: Map.of_pairs([(("white", "van"), ml(2400, 0, 500))]),
+  changes: Map.of_pairs([
+    ((plant.Source.any_other, "white"), ml(600, 200, 100)),
+    ((:color("black"), "white"), ml(900, 300, 100)),
+    ((:color("white"), "white"), ml(50, 0, 0)),
+  ]),
+}
+
+pub fn line_2_body(color: Str, model: Str) -> Body {
+  line_2.body(
+    color,
+    line_2.models.first_where(one => one.name == model) else panic("no such model"),
+  )
 }

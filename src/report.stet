@@ -51,8 +51,8 @@ pub fn advice(shift: Shift, body: Body) -> Text {
 
 pub fn cannot_extend(shift: Shift, body: Body) -> Text { "Can't extend, as {reason(shift, body)}" }
 
-pub fn override_question(shift: Shift) -> Text {
-  "A new block purges {figures(shift.plant.purge)}.\nOverride the advice?"
+pub fn override_question(shift: Shift, body: Body) -> Text {
+  "A new block purges {figures(shift.next_purge(body))}.\nOverride the advice?"
 }
 
 pub const end_question = "End the shift?"

@@ -1,4 +1,4 @@
-import ./fixtures { Color, Model, built_in, built_in_body }
+import ./fixtures { Color, Model, built_in, built_in_body, line_2, line_2_body }
 
 fn red(model: Model) -> Body { built_in_body(:red, model) }
 
@@ -34,6 +34,13 @@ test "a painted body is followed by what remains" {
     Painted the red suv as body 2 of block 1.
     Canister: base coat 4400 mL, clear coat 4300 mL, hardener 1550 mL.
     """
+}
+
+test "the override question quotes the purge that would be taken" {
+  var shift = Shift.new(line_2)
+  shift.paint(line_2_body("white", "sedan"), :new)
+  expect override_question(shift, line_2_body("white", "van"))
+    == "A new block purges base coat 50 mL, clear coat 0 mL, hardener 0 mL.\nOverride the advice?"
 }
 
 test "the summary gives the blocks, the purges and the paint used" {
@@ -86,7 +93,7 @@ test "every line fits a terminal of 80 columns" {
   for text in [
     advice(shift, body),
     painted(shift, body),
-    override_question(shift),
+    override_question(shift, body),
     help(built_in),
   ] {
     for line in text.lines() { expect line.size <= 80 }

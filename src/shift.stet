@@ -1,6 +1,6 @@
 // A shift: the blocks painted so far, the advice for the next body, and the totals.
 import ./block { Block }
-import ./paint { Component }
+import ./paint { Amounts, Component }
 import ./plant { Body, Plant }
 
 // What is done with a body: it extends the open block, or starts a new one.
@@ -16,9 +16,10 @@ pub table Advice | action: Action {
 
 // The last block is the open one.
 pub type Shift { pub readonly plant: Plant, pub readonly blocks: List<Block> = [] }
-  // Each block begins with a full canister and a purge, by the plant's figures.
-  claim every block in @blocks {
-    block.capacity == @plant.capacity and block.purge == @plant.purge
+  // Each block begins with a full canister, and the plant's purge for that change of color.
+  claim every index, block in @blocks {
+    block.capacity == @plant.capacity
+      and block.purge == @plant.purge_between(@blocks.get(index - 1)?.color, block.color)
   }
 
 // Every body that has been painted, in order.
@@ -53,6 +54,11 @@ pub fn Shift.allows(self, body: Body, action: Action) -> Bool {
   action == :new or @advise(body) == :fits
 }
 
+// Returns the purge that a new block for this body would take.
+pub fn Shift.next_purge(self, body: Body) -> Amounts {
+  @plant.purge_between(@blocks.last()?.color, body.color)
+}
+
 pub fn Shift.paint(edit self, body: Body, action: Action) {
   proved require @plant.makes(body) and @allows(body, action)
 
@@ -68,7 +74,7 @@ pub fn Shift.paint(edit self, body: Body, action: Action) {
 
   match action {
     :extend => @blocks[@blocks.size - 1].extend(body)
-    :new => @blocks.push(Block.start(@plant.capacity, @plant.purge, body))
+    :new => @blocks.push(Block.start(@plant.capacity, @next_purge(body), body))
   }
 }
 
@@ -79,7 +85,7 @@ pub fn Shift.body_count(self) -> Int {
   @blocks.sum(block => block.bodies.size)
 }
 
-// Every block begins with a purge, including the first.
+// Every block begins with a purge, including the first, and even if it's of 0 mL.
 pub fn Shift.purges(self) -> Int { @blocks.size }
 
 // Returns the milliliters that the purges have taken.

@@ -1,4 +1,4 @@
-import ./fixtures { Color, Model, built_in, built_in_body }
+import ./fixtures { Color, Model, built_in, built_in_body, line_2, line_2_body, ml }
 
 fn Shift.follow_advice(edit self, color: Color, model: Model) -> Advice {
   body = built_in_body(color, model)
@@ -49,4 +49,21 @@ test "the totals are the bodies' needs plus the purges" (arrivals: List<Arrival>
   expect shift.used(:base) == arrivals.sum(arrival => arrival.model.base) + 300 * purges
   expect shift.used(:clear) == arrivals.sum(arrival => arrival.model.clear) + 200 * purges
   expect shift.used(:hardener) == arrivals.sum(arrival => arrival.model.hardener) + 100 * purges
+}
+
+test "each block takes the purge for its change of color, and the totals follow" {
+  var shift = Shift.new(line_2)
+  for color in ["white", "black", "white", "white", "red", "white"] {
+    shift.paint(line_2_body(color, "van"), :new)
+  }
+
+  expect shift.blocks.map(block => block.purge.base) == [300, 300, 900, 50, 300, 600]
+  expect shift.purged(:base) == 2450 and shift.used(:base) == 2450 + 4 * 2400 + 2 * 1900
+  expect shift.purged(:clear) == 1100 and shift.used(:clear) == 1100 + 2 * 1300
+}
+
+test "a purge of nothing still counts" {
+  var shift = Shift.new(Plant { ..line_2, purge: ml(0, 0, 0) })
+  shift.paint(line_2_body("red", "van"), :new)
+  expect shift.purges() == 1 and shift.purged(:base) == 0
 }
