@@ -38,10 +38,7 @@ spec fn is_level(amount: F64, full: Int, taken: Int) -> Bool {
 
 // Changes color: fills the canister with the body's color, purges, and paints the body.
 pub fn Block.start(capacity: Amounts, purge: Amounts, body: Body) -> Block {
-  proved require every component in Component.all {
-    purge.amount(component) + body.needs.amount(component) <= capacity.amount(component)
-  }
-
+  proved require plant.fits(capacity, purge, body)
   claim result.color == body.color and result.bodies == [body]
   claim result.capacity == capacity and result.purge == purge
 

@@ -21,6 +21,8 @@ data Options {}
 Options is cli.Cli
 
 fn run_shift(edit operator: Operator, take plant: Plant) -> u8 {
+  proved require plant.can_paint_every_body()
+
   // However the conversation ends, a summary is printed after it.
   claim succeeds
   claim last report.summary returned summary and Console.print(summary) called

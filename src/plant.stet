@@ -1,5 +1,5 @@
 // A plant's figures: what it paints, and with how much.
-import ./paint { Amounts }
+import ./paint { Amounts, Component }
 
 // Every body takes some base coat.
 pub type Needs = Amounts where it.base > 0
@@ -22,6 +22,8 @@ pub data Plant {
 
 // These figures are made up.
 pub fn Plant.built_in() -> Plant {
+  claim result.can_paint_every_body()
+
   Plant {
     capacity: Amounts { base: 8000, clear: 7000, hardener: 2500 },
     purge: Amounts { base: 300, clear: 200, hardener: 100 },
@@ -66,4 +68,60 @@ pub fn Plant.purge_between(self, from: Str?, to: Str) -> Amounts {
   if @changes.get((:color(open), to)) is some(named) { return named }
   if open != to and @changes.get((:any_other, to)) is some(general) { return general }
   @purge
+}
+
+// True if the purge leaves enough of a full canister for the body.
+pub spec fn fits(capacity: Amounts, purge: Amounts, body: Body) -> Bool {
+  purge.base + body.needs.base <= capacity.base
+    and purge.clear + body.needs.clear <= capacity.clear
+    and purge.hardener + body.needs.hardener <= capacity.hardener
+}
+
+// True if a new block can be started for this body, first in a shift or after any color.
+pub spec fn Plant.can_paint(self, body: Body) -> Bool {
+  fits(@capacity, @purge, body)
+    and every from in @colors { fits(@capacity, @purge_between(from, body.color), body) }
+}
+
+pub spec fn Plant.can_paint_every_body(self) -> Bool {
+  every color in @colors {
+    every model in @models { @can_paint(@body(color, model)) }
+  }
+}
+
+// A body that's short of this component after this purge.
+pub data Misfit { body: Body, purge: Amounts, component: Component }
+
+fn Plant.misfit_after(self, purge: Amounts, body: Body) -> Misfit? {
+  claim (result is none) == fits(@capacity, purge, body)
+
+  component = try Component.all.first_where(component => {
+    purge.amount(component) + body.needs.amount(component) > @capacity.amount(component)
+  })
+
+  Misfit { body, purge, component }
+}
+
+fn Plant.misfit_of(self, body: Body) -> Misfit? {
+  claim (result is none) == @can_paint(body)
+
+  if @misfit_after(@purge, body) is some(misfit) { return misfit }
+  for from in @colors {
+    if @misfit_after(@purge_between(from, body.color), body) is some(misfit) { return misfit }
+  }
+
+  none
+}
+
+// Returns the first body that wouldn't fit a full canister after some purge that can precede it.
+pub fn Plant.find_misfit(self) -> Misfit? {
+  claim (result is none) == @can_paint_every_body()
+
+  for color in @colors {
+    for model in @models {
+      if @misfit_of(@body(color, model)) is some(misfit) { return misfit }
+    }
+  }
+
+  none
 }

@@ -16,6 +16,10 @@ pub table Advice | action: Action {
 
 // The last block is the open one.
 pub type Shift { pub readonly plant: Plant, pub readonly blocks: List<Block> = [] }
+  // Whatever has been painted, a new block can be started for any of the plant's bodies.
+  claim @plant.can_paint_every_body()
+  claim every block in @blocks { @plant.colors.has(block.color) }
+
   // Each block begins with a full canister, and the plant's purge for that change of color.
   claim every index, block in @blocks {
     block.capacity == @plant.capacity
@@ -26,6 +30,7 @@ pub type Shift { pub readonly plant: Plant, pub readonly blocks: List<Block> = [
 pub spec fn Shift.painted(self) -> [Body] { @blocks.flat_map(block => block.bodies) }
 
 pub fn Shift.new(take plant: Plant) -> Shift {
+  proved require plant.can_paint_every_body()
   claim result.blocks.is_empty() and result.purges() == 0
 
   Shift { plant }
