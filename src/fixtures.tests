@@ -24,7 +24,24 @@ pub fn ml(base: Milliliters, clear: Milliliters, hardener: Milliliters) -> Amoun
   Amounts { base, clear, hardener }
 }
 
-// Its white is a solid color, and takes a longer purge.
+pub const line_2_file = """
+  # Line 2
+  canister 6000 5000 2000
+  purge 300 200 100
+  color white
+  color red-pearl
+  color Red
+  color black
+  model sedan 1000 900 300
+  model van 1900 1300 450
+  needs white van 2400 0 500   # A solid color.
+  change * white 600 200 100
+  change black white 900 300 100
+  change white white 50 0 0
+
+  """
+
+// The plant that's in that file.
 pub const line_2 = Plant {
   capacity: ml(6000, 5000, 2000),
   purge: ml(300, 200, 100),

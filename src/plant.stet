@@ -11,6 +11,13 @@ pub data Body { color: Text, model: Text, needs: Needs }
 // The color that a change of color comes from.
 pub type Source = color(Text) | any_other
 
+pub fn Source.label(self) -> Text {
+  match self {
+    :color(name) => name
+    :any_other => "any other"
+  }
+}
+
 pub data Plant {
   capacity: Amounts,  // What a full canister holds.
   purge: Amounts,     // What the ordinary purge takes out of a canister that has just been filled.
