@@ -35,8 +35,10 @@ pub fn parse_command(line: Str, plant: Plant) -> Command {
   if typed.is_empty() { return :blank }
   if Keyword.from_name(typed) is some(keyword) { return :keyword(keyword) }
 
-  [color, model] = typed.words().list()
-    else fail Mistake { message: "Type a color and a model, such as red sedan, or type help." }
+  [color, model] = typed.words().list() else fail Mistake {
+    message: "Type a color and a model, such as {plant.example()}, or type help.",
+  }
+
   :arrival(
     plant.body(
       plant.colors[find_name(color, plant.colors, "color")],

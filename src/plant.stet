@@ -48,6 +48,12 @@ pub fn Plant.built_in() -> Plant {
 
 pub fn Plant.model_names(self) -> List<Text> { @models.map(model => model.name) }
 
+// Returns a color and a model for messages to give as their example.
+pub fn Plant.example(self) -> Text {
+  if @colors.has("red") and @model_names().has("sedan") { return "red sedan" }
+  "{@colors[0]} {@models[0].name}"
+}
+
 pub fn Plant.body(self, color: Str, model: Model) -> Body {
   claim result.color == color and result.model == model.name
   claim result.needs == (@needs.get((color, model.name)) else model.needs)

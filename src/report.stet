@@ -93,24 +93,36 @@ pub fn summary(shift: Shift) -> Text {
     """
 }
 
-fn needs_table(plant: Plant) -> Text {
-  var rows: List<List<Text>> = [["Model", "Base coat", "Clear coat", "Hardener"]]
-  for model in plant.models {
-    needs = model.needs
-    rows.push([model.name, "{needs.base} mL", "{needs.clear} mL", "{needs.hardener} mL"])
+// Returns a table with a row for each figure, after its names, or nothing if there are no figures.
+// Each line comes after a line break.
+fn figure_table(headings: [Text], entries: [(List<Text>, Amounts)]) -> Text {
+  if entries.is_empty() { return "" }
+
+  var rows: List<List<Text>> = [headings + ["Base coat", "Clear coat", "Hardener"]]
+  for (names, given) in entries {
+    rows.push(names + Component.all.map(component => "{given.amount(component)} mL"))
   }
 
-  unicode.format_table(rows, [:left, :right, :right, :right])
+  alignments = headings.map(_ => unicode.Align.left) + [:right, :right, :right]
+  "\n" + unicode.format_table(rows, alignments).trim_end()
 }
 
 pub fn help(plant: Plant) -> Text {
+  models = figure_table(["Model"], plant.models.map(model => ([model.name], model.needs)))
+  needs = figure_table(
+    ["Except for"],
+    plant.needs.map(((color, model), given) => (["{color} {model}"], given)),
+  )
+  changes = figure_table(
+    ["Except from", "To"],
+    plant.changes.map(((from, to), given) => ([from.label(), to], given)),
+  )
   """
-    Type each body's color and model, such as red sedan. Then press Enter to take
+    Type each body's color and model, such as {plant.example()}. Then press Enter to take
     the advice, or type extend, new or cancel. Between bodies, summary shows the
     shift so far, and end shows it and quits.
-    Colors: {plant.colors.join(", ")}.
-    {needs_table(plant).trim_end()}
+    Colors: {plant.colors.join(", ")}.{models}{needs}
     Full canister: {figures(plant.capacity)}.
-    Purge: {figures(plant.purge)}.
+    Purge: {figures(plant.purge)}.{changes}
     """
 }

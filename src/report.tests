@@ -87,6 +87,32 @@ test "help lists the figures" {
     """
 }
 
+test "help lists a plant's own figures, with every body and change that has its own" {
+  expect help(line_2).lines()[3..].join("\n") == """
+    Colors: white, red-pearl, red, black.
+    Model  Base coat  Clear coat  Hardener
+    sedan    1000 mL      900 mL    300 mL
+    van      1900 mL     1300 mL    450 mL
+    Except for  Base coat  Clear coat  Hardener
+    white van     2400 mL        0 mL    500 mL
+    Full canister: base coat 6000 mL, clear coat 5000 mL, hardener 2000 mL.
+    Purge: base coat 300 mL, clear coat 200 mL, hardener 100 mL.
+    Except from  To     Base coat  Clear coat  Hardener
+    any other    white     600 mL      200 mL    100 mL
+    black        white     900 mL      300 mL    100 mL
+    white        white      50 mL        0 mL      0 mL
+    """
+}
+
+test "the example is a red sedan if there is one, and otherwise the first color and model" {
+  (other, example) = each(
+    (line_2, "red sedan"),
+    (Plant { ..line_2, colors: ["white", "red-pearl"] }, "white sedan"),
+    (Plant { ..line_2, models: [line_2.models[1]] }, "white van"),
+  )
+  expect help(other).starts_with("Type each body's color and model, such as {example}. ")
+}
+
 test "every line fits a terminal of 80 columns" {
   shift = shift_of([built_in_body(each(Color.all), :sedan); 7])
   body = built_in_body(each(Color.all), each(Model.all))
