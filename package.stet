@@ -1,5 +1,6 @@
 stet 55 sha384:26ddffcae810c9e652173bd82c143449b901fbec22662ef3d37be99e9c436ea6b13803723d2f2c6d0cbd96cded67af8a
 
-// The console only uses its terminal and standard streams: no files, hosts or other programs.
+// Besides its terminal and standard streams, the console only reads the plant file.
 limits src/main.stet
+  may read $--plant
   may run nothing

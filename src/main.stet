@@ -4,10 +4,12 @@ must only panic explicitly
 import cli
 import io
 import sockets
+import system
 import tasks
 import ./console
 import ./operator { Operator }
 import ./plant { Plant }
+import ./plant_file { Refusal }
 import ./report
 import ./shift { Shift }
 
@@ -16,9 +18,32 @@ claim before report.summary(shift) { console.is_as_chosen(shift) }
 
 // Advises, for each body that arrives, whether to extend the open color block or start a new one.
 // Type help at its prompt for more.
-data Options {}
+data Options {
+  plant: cli.File?,  // use the colors, models and amounts in FILE, in place of the built-in ones
+}
 
-Options is cli.Cli
+Options is cli.Cli { plant as "--plant FILE" }
+
+// Returns none if the file is bad, after saying why.
+fn load_plant(file: cli.File) -> Plant? {
+  claim if result is some(loaded) { loaded.can_paint_every_body() }
+
+  plant_file.parse(io.read(file.path(), plant_file.max_bytes)) catch e {
+    reasons = match e {
+      Refusal(refusal) => refusal.reasons
+      io.Error { reason: :too_large, .. } => [
+        "a plant file has at most {plant_file.max_bytes} bytes.",
+      ]
+      io.Error(error) => ["{error.reason}"]
+    }
+
+    for reason in reasons {
+      Log.line("canister: {system.unquoted_line("{file.text()}: {reason}")}")
+    }
+
+    none
+  }
+}
 
 fn run_shift(edit operator: Operator, take plant: Plant) -> u8 {
   proved require plant.can_paint_every_body()
@@ -43,11 +68,17 @@ fn run_shift(edit operator: Operator, take plant: Plant) -> u8 {
 }
 
 fn main() -> u8 {
-  _ = cli.read<Options>("canister") catch e { return cli.report(e) }
+  options = cli.read<Options>("canister") catch e { return cli.report(e) }
+  figures = if options.plant is some(file) {
+    load_plant(file) else return 2
+  } else {
+    Plant.built_in()
+  }
+
   var operator = Operator.new() catch e { return io.report(2, "canister: {e}") }
 
   (exit_code, received) =
-    sockets.until_signal([:int, :term, :hup], 5s, () => run_shift(edit operator, Plant.built_in()))
+    sockets.until_signal([:int, :term, :hup], 5s, () => run_shift(edit operator, figures))
   if received is some(signal) { Signals.exit_with_signal(signal) }
   exit_code
 }
