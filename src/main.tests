@@ -887,3 +887,30 @@ test "the plant file is read once, at the start" with scenarios {
     expect screen(started).contains("body> red-pearl van\nAdvice for the red-pearl van")
   })
 }
+
+test "at a terminal, a whole name wins over a longer one that begins with it" with scenarios {
+  (keys, shown, body) = each(
+    ("red", "red sedan", "red sedan"),
+    ("red\tvan\t", "red van", "red van"),
+    ("Red Van", "Red Van", "red van"),
+    ("red-pearl van-", "red-pearl van-long", "red-pearl van-long"),
+  )
+  with_console(() => {
+    write_file("line2.txt", line_2_file + "model van-long 1 1 1")
+    started = start_command("--plant line2.txt", has_terminal: true)
+    press(started, keys, "body> {shown}")
+    press(started, "{right_arrow}\r", "[new]>")
+    expect screen(started).contains("Advice for the {body}:")
+  })
+}
+
+test "at a terminal, Tab lists the plant's names in the file's order" with scenarios {
+  with_console(() => {
+    write_file("line2.txt", line_2_file)
+    started = start_command("--plant line2.txt", has_terminal: true)
+    started.type_text("\t")
+    wait(1s)
+    expect screen(started).words().list().last_items(7).join(" ")
+      == "white red-pearl red black summary help end"
+  })
+}
