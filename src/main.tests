@@ -1,4 +1,5 @@
 // These tests run the real main on a simulated machine, with piped lines or at a terminal.
+import arrays
 import sim
 import system { FakeLog, FakeStdout }
 import unix { FakeTerminal, SignalKind }
@@ -8,6 +9,7 @@ import server/scenarios {
 }
 import ./fixtures { Color, Model, built_in, line_2_file }
 import ./operator { Operator }
+import ./plain_plant { PlainPlant }
 import ./plain_shift { Aside, Finish, Habit, PlainShift }
 
 fn with_console(scene: fn()) { scenarios.run(main, autostart: false, scene) }
@@ -138,10 +140,16 @@ test "an unsafe override is refused, and not even asked about" with scenarios {
 }
 
 // Ends the shift, and expects the console to print and report just what the plain model did.
-fn check_against(take plain: PlainShift, finish: Finish) {
+fn check_against(take plain: PlainShift, finish: Finish, plant_text: Str? = none) {
   plain.finish(finish)
   with_console(() => {
-    expect run_piped(plain.typed) == CommandResult {
+    ran = if plant_text is some(file) {
+      run_on_plant(file, plain.typed)
+    } else {
+      run_piped(plain.typed)
+    }
+
+    expect ran == CommandResult {
       exit_code: if plain.errors.is_empty() { 0 } else { 1 },
       stdout: as_lines(plain.printed),
       stderr: as_lines(plain.errors),
@@ -913,4 +921,64 @@ test "at a terminal, Tab lists the plant's names in the file's order" with scena
     expect screen(started).words().list().last_items(7).join(" ")
       == "white red-pearl red black summary help end"
   })
+}
+
+// With few colors and models, and round amounts, figures often apply and bodies often fit exactly.
+type FewColors = red | blue | white
+type Portions = Int where 0 <= it <= 4
+type Subject = canister | purge | needs(FewColors, is_van: Bool) | change(FewColors?, FewColors)
+data Figure { subject: Subject, portions: [Portions; 3] }
+data Visit { color: FewColors, is_van: Bool, count: BatchSize, habit: Habit }
+
+fn van_or_suv(is_van: Bool) -> Model {
+  if is_van { :van } else { :suv }
+}
+
+fn plain_plant_of(figures: [Figure]) -> PlainPlant {
+  var generated = PlainPlant.new()
+  generated.figures["canister"] = [5000, 4000, 4000]
+  for figure in figures {
+    var amounts = arrays.map(figure.portions, portions => 500 * portions)
+    words = match figure.subject {
+      :canister => {
+        amounts = arrays.map(amounts, amount => 2000 + amount)
+        "canister"
+      }
+      :purge => "purge"
+      :needs(color, is_van) => {
+        amounts[0] += 500
+        "needs {color.name} {van_or_suv(is_van).name}"
+      }
+      :change(from, to) => "change {from?.name else "*"} {to.name}"
+    }
+
+    generated.figures[words] = amounts
+  }
+
+  generated
+}
+
+test "any plant is refused, or runs a shift, just as a plain model does" (
+  figures: List<Figure>,
+  visits: List<Visit>,
+  finish: Finish,
+) with scenarios {
+  generated = plain_plant_of(figures)
+  if generated.is_unworkable() {
+    with_console(() => {
+      ran = run_on_plant(generated.file(), ["red van", ""])
+      expect ran.exit_code == 2 and ran.stdout == "" and ran.stderr.count("a full canister") == 1
+    })
+
+    return
+  }
+
+  var plain = PlainShift.new(generated)
+  for visit in visits {
+    for _ in 0..visit.count {
+      plain.arrive(visit.color.name, van_or_suv(visit.is_van), visit.habit)
+    }
+  }
+
+  check_against(plain, finish, generated.file())
 }

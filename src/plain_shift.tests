@@ -2,6 +2,7 @@
 // and every line that should be printed in reply when they're piped in. It shares no code with the
 // console.
 import ./fixtures { Model }
+import ./plain_plant { PlainPlant }
 
 // What the operator does once the advice is shown.
 pub type Habit =
@@ -23,6 +24,7 @@ pub type Finish = types_end | goes_on_after_end | stops | stops_at_a_choice | st
 data PlainBlock { color: Text, bodies: Int }
 
 pub type PlainShift {
+  plant: PlainPlant,
   blocks: List<PlainBlock> = [],
   left: [Int; 3] = [0, 0, 0],
   used: [Int; 3] = [0, 0, 0],
@@ -32,7 +34,7 @@ pub type PlainShift {
   pub readonly errors: List<Text> = [],
 }
 
-pub fn PlainShift.new() -> PlainShift { PlainShift {} }
+pub fn PlainShift.new(plant: PlainPlant = PlainPlant.new()) -> PlainShift { PlainShift { plant } }
 
 const labels: List<Text> = ["base coat", "clear coat", "hardener"]
 
@@ -69,14 +71,17 @@ fn PlainShift.obstacle(self, color: Str, needs: [Int; 3]) -> Text? {
 
 type Outcome = extended | started | dropped
 
-const override_prompt = """
-  A new block purges base coat 300 mL, clear coat 200 mL, hardener 100 mL.
-  Override the advice? [y/N]
-  """
+fn PlainShift.purge_for(self, color: Str) -> [Int; 3] { @plant.purge(@blocks.last()?.color, color) }
+
+// An override is only asked about for a body of the open block's color.
+fn PlainShift.override_prompt(self) -> Text {
+  purge = @purge_for(@blocks[@blocks.size - 1].color)
+  "A new block purges {in_words(purge)}\nOverride the advice? [y/N]"
+}
 
 fn PlainShift.choose_new(edit self, fits: Bool, confirmation: Str) {
   @answer(choice_prompt(fits), "new")
-  if fits { @answer(override_prompt, confirmation) }
+  if fits { @answer(@override_prompt(), confirmation) }
 }
 
 fn choice_prompt(fits: Bool) -> Text {
@@ -115,8 +120,8 @@ fn PlainShift.choose(edit self, habit: Habit, obstacle: Text?) -> Outcome {
     :mistypes_a_confirmation => {
       @answer(prompt, "new")
       if fits {
-        @slip(override_prompt, "cancel", "Type yes or no.")
-        @answer(override_prompt, "y")
+        @slip(@override_prompt(), "cancel", "Type yes or no.")
+        @answer(@override_prompt(), "y")
       }
 
       return :started
@@ -142,11 +147,9 @@ fn PlainShift.announce(edit self, name: Str, obstacle: Text?) {
   })
 }
 
-fn needs_of(model: Model) -> [Int; 3] { [model.base, model.clear, model.hardener] }
-
 pub fn PlainShift.arrive(edit self, color: Str, model: Model, habit: Habit) {
   name = "{color} {model.name}"
-  needs = needs_of(model)
+  needs = @plant.needs(color, model)
   obstacle = @obstacle(color, needs)
   @announce(name, obstacle)
   match @choose(habit, obstacle) {
@@ -155,9 +158,9 @@ pub fn PlainShift.arrive(edit self, color: Str, model: Model, habit: Habit) {
       return
     }
     :started => {
+      purge = @purge_for(color)
       @blocks.push(PlainBlock { color, bodies: 0 })
-      @left = [8000, 7000, 2500]
-      purge = [300, 200, 100]
+      @left = @plant.canister()
       @draw(purge)
       for i in 0..3 { @purged[i] += purge[i] }
     }
@@ -211,12 +214,12 @@ pub fn PlainShift.digress(edit self, aside: Aside) {
 // Types a body, and leaves it waiting.
 fn PlainShift.abandon(edit self, color: Str, tries_to_override: Bool) {
   name = "{color} hatchback"
-  obstacle = @obstacle(color, needs_of(:hatchback))
+  obstacle = @obstacle(color, @plant.needs(color, :hatchback))
   fits = obstacle is none
   @announce(name, obstacle)
   if fits and tries_to_override {
     @answer(choice_prompt(fits), "new")
-    @printed.push(override_prompt)
+    @printed.push(@override_prompt())
   }
 
   @printed.extend([choice_prompt(fits), "The {name} was not painted."])
