@@ -42,6 +42,10 @@ pub fn Block.start(capacity: Amounts, purge: Amounts, body: Body) -> Block {
   claim result.color == body.color and result.bodies == [body]
   claim result.capacity == capacity and result.purge == purge
 
+  // The same argument covers each component.
+  proof leaves_exactly(capacity.base, purge.base, body.needs.base)
+  proof leaves_exactly(capacity.clear, purge.clear, body.needs.clear)
+  proof leaves_exactly(capacity.hardener, purge.hardener, body.needs.hardener)
   remaining = Paint.of(capacity) - Paint.of(purge) - Paint.of(body.needs)
   Block { color: body.color, capacity, purge, bodies: [body], remaining }
 }
@@ -87,6 +91,15 @@ proof fn takes_exactly(block: Block, body: Body, component: Component) {
   )
 
   subtracts_exactly(block.left(component), body.needs.amount(component))
+}
+
+// Nor does subtracting a purge and a need from a full canister.
+proof fn leaves_exactly(full: Int, purge: Int, need: Int) {
+  require 0 <= purge and 0 <= need and purge + need <= full <= paint.max_milliliters
+  claim is_level(F64(full) - F64(purge) - F64(need), full, purge + need)
+
+  subtracts_exactly(full, purge)
+  subtracts_exactly(full - purge, need)
 }
 
 proof fn subtracts_exactly(a: Int, b: Int) {

@@ -180,8 +180,10 @@ pub fn run(edit operator: Operator, edit shift: Shift) {
 
   claim if fails { Operator.ask failed _ or Operator.confirm failed _ }
 
+  claim before report.summary(summarized) { identical(summarized.plant, old shift.plant) }
+
   // This holds even if reading fails, or a signal cancels it.
-  claim is_as_chosen(shift)
+  claim is_as_chosen(shift) and identical(shift.plant, old shift.plant)
 
   claim if succeeds and operator.is_clean_pipe() { is_nothing_lost() }
 

@@ -54,6 +54,9 @@ fn run_shift(edit operator: Operator, take plant: Plant) -> u8 {
   claim after console.run returned _ { report.summary called }
   claim after console.run failed _ { report.summary called }
 
+  // Every summary goes by this plant's figures.
+  claim before report.summary(summarized) { identical(summarized.plant, old plant) }
+
   // A piped run only succeeds if it lost no body.
   claim if result == 0 and not operator.is_at_terminal { console.is_nothing_lost() }
 

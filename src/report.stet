@@ -5,7 +5,7 @@ import ./paint { Amounts, Component }
 import ./plant { Body, Plant }
 import ./shift { Shift }
 
-fn amounts(milliliters: fn(Component) -> Int) -> Text {
+fn amounts(milliliters: fn(Component) -> i128) -> Text {
   Component.all.map(component => "{component.label} {milliliters(component)} mL").join(", ")
 }
 

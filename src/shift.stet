@@ -31,7 +31,7 @@ pub spec fn Shift.painted(self) -> [Body] { @blocks.flat_map(block => block.bodi
 
 pub fn Shift.new(take plant: Plant) -> Shift {
   proved require plant.can_paint_every_body()
-  claim result.blocks.is_empty() and result.purges() == 0
+  claim identical(result.plant, old plant) and result.blocks.is_empty() and result.purges() == 0
 
   Shift { plant }
 }
@@ -77,31 +77,38 @@ pub fn Shift.paint(edit self, body: Body, action: Action) {
   claim @blocks[closed].bodies
     == if action == :new { [body] } else { (old @blocks)[closed].bodies + [body] }
 
+  // The figures stay as they are, and a new block takes the purge that an override would quote.
+  claim identical(@plant, old @plant)
+  claim if action == :new { @blocks[closed].purge == (old self).next_purge(body) }
+
   match action {
     :extend => @blocks[@blocks.size - 1].extend(body)
     :new => @blocks.push(Block.start(@plant.capacity, @next_purge(body), body))
   }
 }
 
-pub fn Shift.body_count(self) -> Int {
+// The totals are i128s, since nothing limits the number of blocks.
+pub fn Shift.body_count(self) -> i128 {
   claim result == @painted().size
 
-  proof sum_bounds(@blocks, block => block.bodies.size, 1, @plant.capacity.base)
-  @blocks.sum(block => block.bodies.size)
+  proof sum_bounds(@blocks, block => block.bodies.size, 1, paint.max_milliliters)
+  @blocks.sum(block => i128(block.bodies.size))
 }
 
 // Every block begins with a purge, including the first, and even if it's of 0 mL.
 pub fn Shift.purges(self) -> Int { @blocks.size }
 
 // Returns the milliliters that the purges have taken.
-pub fn Shift.purged(self, component: Component) -> Int {
-  @blocks.sum(block => block.purge.amount(component))
+pub fn Shift.purged(self, component: Component) -> i128 {
+  claim result == @blocks.sum(block => block.purge.amount(component))
+
+  @blocks.sum(block => i128(block.purge.amount(component)))
 }
 
 // Returns the milliliters that have left the canister, going by its levels.
-pub fn Shift.used(self, component: Component) -> Int {
+pub fn Shift.used(self, component: Component) -> i128 {
   // That's the sum of every painted body's needs, plus the purges.
   claim result == @painted().sum(body => body.needs.amount(component)) + @purged(component)
 
-  @blocks.sum(block => block.capacity.amount(component) - block.left(component))
+  @blocks.sum(block => i128(block.capacity.amount(component) - block.left(component)))
 }
