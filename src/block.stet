@@ -98,6 +98,7 @@ proof fn leaves_exactly(full: Int, purge: Int, need: Int) {
   require 0 <= purge and 0 <= need and purge + need <= full <= paint.max_milliliters
   claim is_level(F64(full) - F64(purge) - F64(need), full, purge + need)
 
+  // There are two subtractions, and neither rounds.
   subtracts_exactly(full, purge)
   subtracts_exactly(full - purge, need)
 }

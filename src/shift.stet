@@ -91,7 +91,6 @@ pub fn Shift.paint(edit self, body: Body, action: Action) {
 pub fn Shift.body_count(self) -> i128 {
   claim result == @painted().size
 
-  proof sum_bounds(@blocks, block => block.bodies.size, 1, paint.max_milliliters)
   @blocks.sum(block => i128(block.bodies.size))
 }
 
