@@ -1,7 +1,10 @@
 # Notes
 
 ## Open questions
-None.
+1. Does "a whole name wins" cover Tab and suggestions too? It's taken to, so `red` and Tab gives
+   `red`, and `red` never suggests `red-pearl`. The line editor ranks its suggestions in one fixed
+   order, so this has a price: `red` also goes ahead of `red-pearl` after just `r`, and for Up, even
+   if the file has it later. Tab's lists, complaints and `help` keep the file's order.
 
 ## Rules that must always hold
 1. A block is extended only if every component that the body needs is still in the canister.
@@ -25,6 +28,10 @@ None.
 - A new block takes the `change` from the open block's color to its own, or else the `change *` to
   its own if the colors differ, or else the ordinary purge. A shift's first takes the ordinary one.
 - A bad plant file is refused before any input is read: with every bad line, or else with one reason.
+- A body that wouldn't fit is reported alone: the first in the file's order, with one component.
+- A `change *` that no color would take, or a model's figures that every color replaces, needn't fit.
+- In a plant file, an amount is only digits, and `#` starts a comment even inside a word. A comment
+  may be in any encoding, and a UTF-8 byte order mark at the start is ignored.
 - Every summary ends with how much of the paint used was purged.
 - A canister that runs short in one color gets a new block, a refill and a purge.
 - The shift's first fill costs a purge, and one of 0 mL counts, so there are as many purges as blocks.
@@ -50,5 +57,6 @@ None.
 - A last piped line counts even if it has no line break. At a terminal, a line only counts at Enter.
 - Suggestions follow words in lower case, capitalized or in capitals, with one space between them.
   Tab completes any other spelling too.
+- Tab lists `summary`, `help` and `end` after the colors, or among them if those are alphabetical.
 - Up and Down go through all the colors and models, then their other spellings, and not through
   earlier lines.
