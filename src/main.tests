@@ -1,5 +1,4 @@
 // These tests run the real main on a simulated machine, with piped lines or at a terminal.
-import arrays
 import sim
 import system { FakeLog, FakeStdout }
 import unix { FakeTerminal, SignalKind }
@@ -938,10 +937,11 @@ fn plain_plant_of(figures: [Figure]) -> PlainPlant {
   var generated = PlainPlant.new()
   generated.figures["canister"] = [5000, 4000, 4000]
   for figure in figures {
-    var amounts = arrays.map(figure.portions, portions => 500 * portions)
+    var amounts = [0, 0, 0]
+    for i in 0..3 { amounts[i] = 500 * figure.portions[i] }
     words = match figure.subject {
       :canister => {
-        amounts = arrays.map(amounts, amount => 2000 + amount)
+        for edit amount in amounts { amount += 2000 }
         "canister"
       }
       :purge => "purge"
