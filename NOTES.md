@@ -1,10 +1,10 @@
 # Notes
 
 ## Open questions
-1. Does "a whole name wins" cover Tab and suggestions too? It's taken to, so `red` and Tab gives
-   `red`, and `red` never suggests `red-pearl`. The line editor ranks its suggestions in one fixed
-   order, so this has a price: `red` also goes ahead of `red-pearl` after just `r`, and for Up, even
-   if the file has it later. Tab's lists, complaints and `help` keep the file's order.
+1. What about a loss of more than the canister holds? The ticket allows any amount up to 1000000 mL,
+   but no level may go below zero, and taking off less than was typed would make the totals wrong.
+   So the whole entry is refused, with the level of each component that's short, and piped, it's a
+   mistake. The levels still read high until the operator types a loss that fits.
 
 ## Rules that must always hold
 1. A block is extended only if every component that the body needs is still in the canister.
@@ -17,10 +17,14 @@
 7. The advice is never overridden unless the operator was asked, and said yes.
 8. A body that the operator accepts is painted exactly once. Any other leaves the shift as it was.
 9. An operator at a terminal never accepts advice that wasn't put on their screen.
-10. A piped run that exits with 0 understood every line that it read, and painted every body that
-    wasn't canceled.
+10. A piped run that exits with 0 understood every line that it read, painted every body that
+    wasn't canceled, and took every loss.
 11. Where lines can be edited, no number of Ctrl-D presses ends the shift without a yes.
 12. A plant that's accepted can paint each of its bodies in a new block, whatever came before.
+13. The levels are a full canister less the block's purge, its bodies' needs and its losses.
+14. Each loss that's taken is counted exactly once in the summary's totals. One that's refused
+    changes nothing.
+15. In a shift with no `lost` entry, the advice, the levels and the summaries show no sign of losses.
 
 ## Other rules
 - `--plant FILE` replaces all the built-in figures, which are the made-up ones in src/plant.stet.
@@ -32,7 +36,13 @@
 - A `change *` that no color would take, or a model's figures that every color replaces, needn't fit.
 - In a plant file, an amount is only digits, and `#` starts a comment even inside a word. A comment
   may be in any encoding, and a UTF-8 byte order mark at the start is ignored.
-- Every summary ends with how much of the paint used was purged.
+- Every summary says how much of the paint used was purged. Once any paint has been lost, a last
+  line gives the shift's losses, which the other lines don't count. `lost 0 0 0` doesn't bring it.
+- Between bodies, `lost B C H` takes paint off the open block's canister, and asks nothing. The block
+  stays open, even with an empty canister. With no block open, it's refused.
+- A loss's amounts are only digits, from 0 to 1000000. Its form is checked before anything else.
+- A line that begins with the word `lost` is a loss, unless it has two words, which begin one of the
+  plant's colors and one of its models. Then it's read as a body.
 - A canister that runs short in one color gets a new block, a refill and a purge.
 - The shift's first fill costs a purge, and one of 0 mL counts, so there are as many purges as blocks.
 - Only the advice to extend can be overridden. Extending against the advice is refused.
@@ -42,8 +52,11 @@
   read (exit code 1), and at SIGINT, SIGTERM or SIGHUP. None of these asks first, and a body that's
   still waiting for its choice isn't painted.
 - Case doesn't matter. A color, a model or a choice may be cut short if only one name begins that
-  way, but `summary`, `help` and `end` have to be typed in full.
-- Names are listed in the plant's order. A whole name wins over a longer one that begins with it.
+  way, but `summary`, `help`, `end` and `lost` have to be typed in full.
+- Names are listed in the plant's order. A whole name wins over a longer one that begins with it,
+  in Tab and suggestions too. So `red` and Tab gives `red`, and `red` never suggests `red-pearl`.
+- Suggestions and Up put `red` ahead of `red-pearl`, even after just `r`, and even if the file has it
+  later. Tab's lists, complaints and `help` keep the file's order.
 - Messages give `red sedan` as their example, or the first color and model if the plant has none.
 - A line that isn't understood is explained and asked for again. At a terminal, it doesn't affect
   the exit code.
@@ -57,6 +70,7 @@
 - A last piped line counts even if it has no line break. At a terminal, a line only counts at Enter.
 - Suggestions follow words in lower case, capitalized or in capitals, with one space between them.
   Tab completes any other spelling too.
-- Tab lists `summary`, `help` and `end` after the colors, or among them if those are alphabetical.
+- Tab lists `summary`, `help`, `end` and `lost` after the colors, or among them if those are
+  alphabetical. It puts a space after `lost`, and then offers models only if a color begins that way.
 - Up and Down go through all the colors and models, then their other spellings, and not through
   earlier lines.
