@@ -8,6 +8,7 @@ pub type Block {
   pub readonly capacity: Amounts,
   pub readonly purge: Amounts,
   pub readonly bodies: List<Body>,
+  pub readonly lost: Amounts,  // The total of the block's test sprays, touch-ups and leaks.
   pub readonly remaining: Paint,
 }
   // No purge is spent on a block that paints nothing.
@@ -22,14 +23,16 @@ pub type Block {
   // No component ever goes below zero.
   claim @remaining.base >= 0.0 and @remaining.clear >= 0.0 and @remaining.hardener >= 0.0
 
-  // The canister holds exactly what the purge and the bodies have left of a full one.
-  claim is_level(@remaining.base, @capacity.base, demand(@purge, @bodies, :base))
-  claim is_level(@remaining.clear, @capacity.clear, demand(@purge, @bodies, :clear))
-  claim is_level(@remaining.hardener, @capacity.hardener, demand(@purge, @bodies, :hardener))
+  // The canister holds exactly what the purge, the bodies and the losses have left of a full one.
+  claim is_level(@remaining.base, @capacity.base, demand(@purge, @bodies, @lost, :base))
+  claim is_level(@remaining.clear, @capacity.clear, demand(@purge, @bodies, @lost, :clear))
+  claim is_level(@remaining.hardener, @capacity.hardener, demand(@purge, @bodies, @lost, :hardener))
 
-// What a block of these bodies takes out of the canister.
-pub spec fn demand(purge: Amounts, bodies: [Body], component: Component) -> Int {
-  purge.amount(component) + bodies.sum(body => body.needs.amount(component))
+// What a block of these bodies and losses takes out of the canister.
+pub spec fn demand(purge: Amounts, bodies: [Body], lost: Amounts, component: Component) -> Int {
+  purge.amount(component)
+    + bodies.sum(body => body.needs.amount(component))
+    + lost.amount(component)
 }
 
 spec fn is_level(amount: F64, full: Int, taken: Int) -> Bool {
@@ -40,57 +43,80 @@ spec fn is_level(amount: F64, full: Int, taken: Int) -> Bool {
 pub fn Block.start(capacity: Amounts, purge: Amounts, body: Body) -> Block {
   proved require plant.fits(capacity, purge, body)
   claim result.color == body.color and result.bodies == [body]
-  claim result.capacity == capacity and result.purge == purge
+  claim result.capacity == capacity and result.purge == purge and result.lost == paint.nothing
 
   // The same argument covers each component.
   proof leaves_exactly(capacity.base, purge.base, body.needs.base)
   proof leaves_exactly(capacity.clear, purge.clear, body.needs.clear)
   proof leaves_exactly(capacity.hardener, purge.hardener, body.needs.hardener)
   remaining = Paint.of(capacity) - Paint.of(purge) - Paint.of(body.needs)
-  Block { color: body.color, capacity, purge, bodies: [body], remaining }
+  Block { color: body.color, capacity, purge, bodies: [body], lost: paint.nothing, remaining }
 }
 
-// True if a full canister has enough of this component for the block, and for this body too.
-pub spec fn Block.has_room(self, body: Body, component: Component) -> Bool {
-  demand(@purge, @bodies, component) + body.needs.amount(component) <= @capacity.amount(component)
+// True if a full canister has enough of this component for the block, and for these amounts too.
+pub spec fn Block.has_room(self, amounts: Amounts, component: Component) -> Bool {
+  demand(@purge, @bodies, @lost, component) + amounts.amount(component)
+    <= @capacity.amount(component)
 }
 
-// Returns whether the canister holds less of this component than the body needs.
-pub fn Block.lacks(self, body: Body, component: Component) -> Bool {
-  claim result == not @has_room(body, component)
+// Returns whether the canister holds less of this component than is asked for.
+pub fn Block.lacks(self, amounts: Amounts, component: Component) -> Bool {
+  claim result == not @has_room(amounts, component)
 
-  @remaining.amount(component) < Paint.of(body.needs).amount(component)
+  @remaining.amount(component) < Paint.of(amounts).amount(component)
 }
 
-pub fn Block.has_paint_for(self, body: Body) -> Bool {
-  claim result == every component in Component.all { @has_room(body, component) }
+pub fn Block.holds(self, amounts: Amounts) -> Bool {
+  claim result == every component in Component.all { @has_room(amounts, component) }
 
-  not Component.all.any(component => @lacks(body, component))
+  not Component.all.any(component => @lacks(amounts, component))
 }
 
 pub fn Block.extend(edit self, body: Body) {
-  proved require body.color == @color and @has_paint_for(body)
+  proved require body.color == @color and @holds(body.needs)
   claim @color == old @color and @bodies == old @bodies + [body]
-  claim @capacity == old @capacity and @purge == old @purge
+  claim @capacity == old @capacity and @purge == old @purge and @lost == old @lost
 
   // The same argument covers each component.
-  proof takes_exactly(self, body, :base)
-  proof takes_exactly(self, body, :clear)     // As above.
-  proof takes_exactly(self, body, :hardener)  // As above.
+  proof takes_exactly(self, body.needs, :base)
+  proof takes_exactly(self, body.needs, :clear)     // As above.
+  proof takes_exactly(self, body.needs, :hardener)  // As above.
   @bodies.push(body)
   @remaining -= Paint.of(body.needs)
 }
 
-// Subtracting a body's need as a float doesn't round.
-proof fn takes_exactly(block: Block, body: Body, component: Component) {
-  require block.has_room(body, component)
+// Takes paint that no body got out of the canister.
+pub fn Block.lose(edit self, loss: Amounts) {
+  proved require @holds(loss)
+  claim @color == old @color and @bodies == old @bodies
+  claim @capacity == old @capacity and @purge == old @purge
+  claim every component in Component.all {
+    @lost.amount(component) == (old @lost).amount(component) + loss.amount(component)
+  }
+
+  // The same argument covers each component.
+  proof takes_exactly(self, loss, :base)
+  proof takes_exactly(self, loss, :clear)     // As above.
+  proof takes_exactly(self, loss, :hardener)  // As above.
+  @lost = Amounts {
+    base: @lost.base + loss.base,
+    clear: @lost.clear + loss.clear,
+    hardener: @lost.hardener + loss.hardener,
+  }
+
+  @remaining -= Paint.of(loss)
+}
+
+// Subtracting a body's need or a loss as a float doesn't round.
+proof fn takes_exactly(block: Block, amounts: Amounts, component: Component) {
+  require block.has_room(amounts, component)
   claim is_level(
-    block.remaining.amount(component) - F64(body.needs.amount(component)),
+    block.remaining.amount(component) - F64(amounts.amount(component)),
     block.capacity.amount(component),
-    demand(block.purge, block.bodies + [body], component),
+    demand(block.purge, block.bodies, block.lost, component) + amounts.amount(component),
   )
 
-  subtracts_exactly(block.left(component), body.needs.amount(component))
+  subtracts_exactly(block.left(component), amounts.amount(component))
 }
 
 // Nor does subtracting a purge and a need from a full canister.
@@ -110,7 +136,7 @@ proof fn subtracts_exactly(a: Int, b: Int) {
 
 // Returns the milliliters that are in the canister.
 pub fn Block.left(self, component: Component) -> Int {
-  claim result == @capacity.amount(component) - demand(@purge, @bodies, component)
+  claim result == @capacity.amount(component) - demand(@purge, @bodies, @lost, component)
   claim 0 <= result <= @capacity.amount(component)
   claim never panics
 

@@ -13,6 +13,8 @@ pub type Milliliters = Int where 0 <= it <= max_milliliters
 // One of a plant's figures.
 pub data Amounts { base: Milliliters, clear: Milliliters, hardener: Milliliters }
 
+pub const nothing = Amounts { base: 0, clear: 0, hardener: 0 }
+
 pub fn Amounts.amount(self, component: Component) -> Milliliters {
   // Every proof about amounts goes through here, so these tie each one to its own figure.
   claim if component == :base { result == @base }

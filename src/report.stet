@@ -22,7 +22,7 @@ fn open_block(shift: Shift) -> read Block {
 // Returns an indented line for each component that is short, each after a line break.
 fn shortages(block: Block, body: Body) -> Text {
   Component.all
-    .filter(component => block.lacks(body, component))
+    .filter(component => block.lacks(body.needs, component))
     .map(component => {
       needed = body.needs.amount(component)
       "\n  {component.label}: {block.left(component)} mL left, {needed} mL needed"

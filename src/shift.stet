@@ -41,7 +41,7 @@ pub fn Shift.advise(self, body: Body) -> Advice {
   claim (result.action == :extend)
     == (@blocks.last() is some(open)
       and open.color == body.color
-      and every component in Component.all { open.has_room(body, component) })
+      and every component in Component.all { open.has_room(body.needs, component) })
 
   // The reason that's given is the true one.
   claim (result == :first_body) == @blocks.is_empty()
@@ -49,7 +49,7 @@ pub fn Shift.advise(self, body: Body) -> Advice {
 
   open = @blocks.last() else return :first_body
   if open.color != body.color { return :other_color }
-  if open.has_paint_for(body) { :fits } else { :short_of_paint }
+  if open.holds(body.needs) { :fits } else { :short_of_paint }
 }
 
 // A new block is always safe, but extending is only safe when it's advised.
@@ -81,10 +81,42 @@ pub fn Shift.paint(edit self, body: Body, action: Action) {
   claim identical(@plant, old @plant)
   claim if action == :new { @blocks[closed].purge == (old self).next_purge(body) }
 
+  // A new block begins with no losses, and the shift's aren't forgotten.
+  claim @blocks[closed].lost
+    == if action == :new { paint.nothing } else { (old @blocks)[closed].lost }
+  claim every component in Component.all { @lost(component) == (old self).lost(component) }
+
   match action {
     :extend => @blocks[@blocks.size - 1].extend(body)
     :new => @blocks.push(Block.start(@plant.capacity, @next_purge(body), body))
   }
+}
+
+// A loss can't take a level below zero, so it has to fit what's left in the open block.
+pub fn Shift.can_lose(self, loss: Amounts) -> Bool {
+  claim result
+    == (@blocks.last() is some(open)
+      and every component in Component.all { loss.amount(component) <= open.left(component) })
+
+  @blocks.last() is some(open) and open.holds(loss)
+}
+
+pub fn Shift.lose(edit self, loss: Amounts) {
+  proved require @can_lose(loss)
+
+  // The loss comes off the open block's levels, and is counted once.
+  spec open = old @blocks.size - 1
+  claim @blocks.size == open + 1 and identical(@blocks[..open], (old @blocks)[..open])
+  claim every component in Component.all {
+    @blocks[open].left(component) == (old @blocks)[open].left(component) - loss.amount(component)
+      and @lost(component) == (old self).lost(component) + loss.amount(component)
+  }
+
+  // The block stays open, and nothing else changes.
+  claim @blocks[open].color == (old @blocks)[open].color
+  claim @painted() == (old self).painted() and identical(@plant, old @plant)
+
+  @blocks[@blocks.size - 1].lose(loss)
 }
 
 // The totals are i128s, since nothing limits the number of blocks.
@@ -104,10 +136,18 @@ pub fn Shift.purged(self, component: Component) -> i128 {
   @blocks.sum(block => i128(block.purge.amount(component)))
 }
 
-// Returns the milliliters that have left the canister, going by its levels.
+// Returns the milliliters that have been lost to test sprays, touch-ups and leaks.
+pub fn Shift.lost(self, component: Component) -> i128 {
+  claim result == @blocks.sum(block => block.lost.amount(component))
+
+  @blocks.sum(block => i128(block.lost.amount(component)))
+}
+
+// Returns the milliliters that have left the canister, going by its levels, apart from losses.
 pub fn Shift.used(self, component: Component) -> i128 {
   // That's the sum of every painted body's needs, plus the purges.
   claim result == @painted().sum(body => body.needs.amount(component)) + @purged(component)
 
   @blocks.sum(block => i128(block.capacity.amount(component) - block.left(component)))
+    - @lost(component)
 }

@@ -67,3 +67,30 @@ test "a purge of nothing still counts" {
   shift.paint(line_2_body("red", "van"), :new)
   expect shift.purges() == 1 and shift.purged(:base) == 0
 }
+
+test "a loss needs an open block that holds all of it" {
+  var shift = Shift.new(built_in)
+  expect not shift.can_lose(ml(0, 0, 0))
+  shift.paint(built_in_body(:red, :sedan), :new)
+  expect shift.can_lose(ml(0, 0, 0)) and shift.can_lose(ml(6700, 5900, 2100))
+  expect not shift.can_lose(each(ml(6701, 0, 0), ml(0, 5901, 0), ml(0, 0, 2101)))
+}
+
+test "the advice goes by what a loss has left, and the next block starts full" {
+  var shift = Shift.new(built_in)
+  expect shift.follow_advice(:red, :van) == :first_body
+  shift.lose(ml(0, 4300, 0))
+  expect shift.advise(built_in_body(:red, :sedan)) == :fits
+  expect shift.follow_advice(:red, :van) == :short_of_paint
+  expect shift.blocks.map(block => block.left(:clear)) == [1200, 5500]
+}
+
+test "losses are totaled over the blocks, and aren't paint used" {
+  var shift = Shift.new(built_in)
+  shift.paint(built_in_body(:red, :sedan), :new)
+  shift.lose(ml(200, 20, 2))
+  shift.paint(built_in_body(:blue, :van), :new)
+  shift.lose(ml(50, 0, 0))
+  expect Component.all.map(component => shift.lost(component)) == [250, 20, 2]
+  expect Component.all.map(component => shift.used(component)) == [3500, 2600, 950]
+}
