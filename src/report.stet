@@ -84,13 +84,18 @@ fn block_table(shift: Shift) -> Text {
 pub fn summary(shift: Shift) -> Text {
   var text = "Shift summary\n"
   if not shift.blocks.is_empty() { text += block_table(shift) }
-  text + """
+  text += """
     Bodies: {shift.body_count()}
     Blocks: {shift.blocks.size}
     Purges: {shift.purges()}
     Paint used: {amounts(component => shift.used(component))}.
     Of that, purged: {amounts(component => shift.purged(component))}.
     """
+  if Component.all.any(component => shift.lost(component) > 0) {
+    text += "\nLost besides: {amounts(component => shift.lost(component))}."
+  }
+
+  text
 }
 
 // Returns a table with a row for each figure, after its names, or nothing if there are no figures.

@@ -1,4 +1,4 @@
-import ./fixtures { Color, Model, built_in, built_in_body, line_2, line_2_body }
+import ./fixtures { Color, Model, built_in, built_in_body, line_2, line_2_body, ml }
 
 fn red(model: Model) -> Body { built_in_body(:red, model) }
 
@@ -55,6 +55,18 @@ test "the summary gives the blocks, the purges and the paint used" {
     Paint used: base coat 4800 mL, clear coat 3900 mL, hardener 1350 mL.
     Of that, purged: base coat 600 mL, clear coat 400 mL, hardener 200 mL.
     """
+}
+
+test "a loss of any component adds a last line to the summary, and changes no other" {
+  (loss, added) = each(
+    (ml(0, 0, 0), ""),
+    (ml(1, 0, 0), "\nLost besides: base coat 1 mL, clear coat 0 mL, hardener 0 mL."),
+    (ml(0, 1, 0), "\nLost besides: base coat 0 mL, clear coat 1 mL, hardener 0 mL."),
+    (ml(0, 0, 1), "\nLost besides: base coat 0 mL, clear coat 0 mL, hardener 1 mL."),
+  )
+  var shift = shift_of([red(:van)])
+  shift.lose(loss)
+  expect summary(shift) == summary(shift_of([red(:van)])) + added
 }
 
 test "an empty shift has used nothing" {
