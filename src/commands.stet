@@ -1,13 +1,17 @@
 // What the operator types. Case doesn't matter, and a color, a model or a choice may be cut short
 // as long as only one name begins that way.
+import ./paint { Amounts, Milliliters, max_milliliters }
 import ./plant { Body, Plant }
 import ./shift { Action }
 
 // These have to be typed in full, so that a slip of the finger can't end the shift.
 pub type Keyword = summary | help | end
 
+// This is typed in full too. It isn't a Keyword, since a color may have the same name.
+pub const loss_word = "lost"
+
 // A line at the prompt for the next body.
-pub type Command = arrival(Body) | keyword(Keyword) | blank
+pub type Command = arrival(Body) | loss(Amounts) | keyword(Keyword) | blank
 
 // A line at the prompt that follows the advice.
 pub type Choice = paint(Action) | cancel
@@ -28,6 +32,28 @@ fn find_name(word: Str, names: [Text], noun: Str) -> Size {
     else fail Mistake { message: "Unknown {noun}. The {noun}s are {names.join(", ")}." }
 }
 
+// True if some name is `word`, or begins with it.
+pub fn begins_a_name(word: Str, names: [Text]) -> Bool { names.any(name => name.starts_with(word)) }
+
+// A color may be named lost, or be cut short to that, and a body's line then wins.
+fn is_loss_entry(words: [Str], plant: Plant) -> Bool {
+  if words.first() != loss_word { return false }
+
+  [color, model] = words else return true
+  not (begins_a_name(color, plant.colors) and begins_a_name(model, plant.model_names()))
+}
+
+fn parse_milliliters(word: Str) -> Milliliters? { word.parse_digits_max(10, max_milliliters) }
+
+fn parse_loss(words: [Str]) -> Amounts? {
+  [_, base, clear, hardener] = words else return none
+  Amounts {
+    base: try parse_milliliters(base),
+    clear: try parse_milliliters(clear),
+    hardener: try parse_milliliters(hardener),
+  }
+}
+
 pub fn parse_command(line: Str, plant: Plant) -> Command {
   claim if succeeds and result is :arrival(body) { plant.makes(body) }
 
@@ -35,7 +61,14 @@ pub fn parse_command(line: Str, plant: Plant) -> Command {
   if typed.is_empty() { return :blank }
   if Keyword.from_name(typed) is some(keyword) { return :keyword(keyword) }
 
-  [color, model] = typed.words().list() else fail Mistake {
+  words = typed.words().list()
+  if is_loss_entry(words, plant) {
+    loss = parse_loss(words)
+      else fail Mistake { message: "Type lost and three amounts in mL, such as lost 200 0 50." }
+    return :loss(loss)
+  }
+
+  [color, model] = words else fail Mistake {
     message: "Type a color and a model, such as {plant.example()}, or type help.",
   }
 

@@ -1,4 +1,4 @@
-import ./fixtures { Color, Model, built_in, built_in_body }
+import ./fixtures { Color, Model, built_in, built_in_body, ml }
 
 fn parse(line: Str) -> Command { parse_command(line, built_in) }
 
@@ -66,6 +66,59 @@ test "keywords are typed in full" {
   expect parse("HELP") == :keyword(:help)
   for keyword in Keyword.all {
     for short in short_forms(keyword.name) { expect parse(short) fails Mistake { .. } }
+  }
+}
+
+const loss_form = "Type lost and three amounts in mL, such as lost 200 0 50."
+
+test "a loss is lost, in full, and three amounts in digits" {
+  expect parse("lost 200 0 50") == :loss(ml(200, 0, 50))
+  expect parse(" LoSt\t1000000  007 1 ") == :loss(ml(1_000_000, 7, 1))
+  for line in ["lost", "lost 200", "lost van", "lost 1 2", "lost 1 2 3 4"] {
+    expect complaint(line) == loss_form
+  }
+
+  for line in ["los 1 1 1", "losts 1 1 1", "lost1 1 1"] {
+    expect complaint(line) == "Type a color and a model, such as red sedan, or type help."
+  }
+}
+
+test "each of a loss's amounts is checked" {
+  bad = each(
+    "-5",
+    "-0",
+    "+5",
+    "1.5",
+    "1e3",
+    "1,000",
+    "1_0",
+    "5ml",
+    "٥",
+    "1000001",
+    "18446744073709551617",
+  )
+  expect complaint(each("lost {bad} 0 0", "lost 0 {bad} 0", "lost 0 0 {bad}")) == loss_form
+}
+
+test "a line that names a body still does, even if it begins with lost" {
+  color = each("lost", "lost-wax")
+  numbered = plant.Model { name: "200", needs: ml(1, 1, 1) }
+  sample = Plant { ..built_in, colors: ["red", color], models: built_in.models + [numbered] }
+  for (line, model) in [
+    ("lost van", "van"),
+    ("LOST v", "van"),
+    ("lost 200", "200"),
+    ("lost 2", "200"),
+  ] {
+    expect parse_command(line, sample) is :arrival(body)
+      and body.color == color
+      and body.model == model
+  }
+
+  expect parse_command("lost 200 0 50", sample) == :loss(ml(200, 0, 50))
+  expect parse_command("lost s", sample) fails Mistake { message: "Which model: sedan or suv?" }
+  expect parse_command(each("lost", "lost 300", "lost 200 0"), sample) fails Mistake {
+    message: loss_form,
   }
 }
 

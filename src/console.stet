@@ -4,6 +4,7 @@ import terminal
 import ./commands
 import ./completion { body_suggestions, complete_choice, complete_command }
 import ./operator { Operator }
+import ./paint { Amounts }
 import ./plant { Body }
 import ./report
 import ./shift { Action, Shift }
@@ -161,7 +162,17 @@ fn handle_arrival(edit operator: Operator, edit shift: Shift, body: Body) {
   operator.tell(report.painted(shift, body))
 }
 
-// Takes bodies until the operator ends the shift, or the input ends.
+fn handle_loss(edit operator: Operator, edit shift: Shift, loss: Amounts) {
+  if not shift.can_lose(loss) {
+    operator.reject_line(report.cannot_lose(shift, loss))
+    return
+  }
+
+  shift.lose(loss)
+  operator.tell(report.lost(shift, loss))
+}
+
+// Takes bodies and losses until the operator ends the shift, or the input ends.
 pub fn run(edit operator: Operator, edit shift: Shift) {
   proved require shift.blocks.is_empty()
   claim never uses Shift.paint except [handle_arrival]
@@ -213,6 +224,7 @@ pub fn run(edit operator: Operator, edit shift: Shift) {
 
     match command {
       :arrival(body) => handle_arrival(edit operator, edit shift, body)
+      :loss(loss) => handle_loss(edit operator, edit shift, loss)
       :keyword(:summary) => operator.tell(report.summary(shift))
       :keyword(:help) => operator.tell(report.help(shift.plant))
       :keyword(:end) => return

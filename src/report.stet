@@ -57,6 +57,8 @@ pub fn override_question(shift: Shift, body: Body) -> Text {
 
 pub const end_question = "End the shift?"
 
+fn levels(block: Block) -> Text { "Canister: {amounts(component => block.left(component))}." }
+
 // Describes the shift just after this body was painted.
 pub fn painted(shift: Shift, body: Body) -> Text {
   proved require not shift.blocks.is_empty()
@@ -64,13 +66,29 @@ pub fn painted(shift: Shift, body: Body) -> Text {
   block = open_block(shift)
   """
     Painted the {name(body)} as body {block.bodies.size} of block {shift.blocks.size}.
-    Canister: {amounts(component => block.left(component))}.
+    {levels(block)}
     """
 }
 
 pub fn not_painted(body: Body) -> Text { "The {name(body)} was not painted." }
 
 pub fn left_waiting(body: Body) -> Text { "the input ended while the {name(body)} was waiting." }
+
+// Describes the shift just after this loss was taken.
+pub fn lost(shift: Shift, loss: Amounts) -> Text {
+  proved require not shift.blocks.is_empty()
+
+  "Lost: {figures(loss)}.\n{levels(open_block(shift))}"
+}
+
+// This is a single line, since a pipe's mistakes get one each.
+pub fn cannot_lose(shift: Shift, loss: Amounts) -> Text {
+  block = shift.blocks.last() else return "No block is open."
+  short = Component.all
+    .filter(component => block.lacks(loss, component))
+    .map(component => "{component.label} {block.left(component)} mL")
+  "Can't take off more than is left: {short.join(", ")}."
+}
 
 fn block_table(shift: Shift) -> Text {
   var rows: List<List<Text>> = [["Block", "Color", "Bodies"]]
