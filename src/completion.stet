@@ -1,24 +1,25 @@
 // What Tab completes, and what is suggested as the operator types.
 import extra/term_ui { Completions }
-import ./commands { Keyword }
+import ./commands { Keyword, begins_a_name, loss_word }
 import ./plant { Plant }
 
 const spaces = ascii_set(" \t\n")
 
-// Returns the colors and the keywords, which go last unless the colors are in alphabetical order.
+// Returns the colors and the commands, which go last unless the colors are in alphabetical order.
 fn first_words(colors: [Text]) -> List<Text> {
-  // The space after a color leaves the cursor ready for the model.
-  words = colors.map(color => "{color} ") + Keyword.all.map(keyword => "{keyword.name}")
+  // The space after a color leaves the cursor ready for the model, and likewise for an amount.
+  var words = colors.map(color => "{color} ") + Keyword.all.map(keyword => "{keyword.name}")
+  words.push_unique("{loss_word} ")  // It may also be a color.
   if colors.is_sorted() { words.sorted() } else { words }
 }
 
-// Completes a color or a keyword, and after a color, a model.
+// Completes a color or a command, and after a color, a model.
 pub fn complete_command(before_cursor: Str, plant: Plant) -> Completions {
   typed = before_cursor.lower_ascii()
   start = term_ui.completions(typed, spaces, []).start
-  names = match typed[..start].words().count() {
-    0 => first_words(plant.colors)
-    1 => plant.model_names()
+  names = match typed[..start].words().list() {
+    [] => first_words(plant.colors)
+    [first] if first != loss_word or begins_a_name(first, plant.colors) => plant.model_names()
     else => []
   }
 

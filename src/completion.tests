@@ -10,7 +10,7 @@ test "the first word is a color or a keyword" {
 
 test "the built-in colors and the keywords are listed in one alphabetical order" {
   expect complete_command("", built_in).candidates.join(",")
-    == "black ,blue ,end,gray ,green ,help,red ,silver ,summary,white "
+    == "black ,blue ,end,gray ,green ,help,lost ,red ,silver ,summary,white "
 }
 
 test "the second word is a model, and there is no third" {
@@ -73,6 +73,20 @@ test "Tab lists a plant's names in its order, and a whole name wins over a longe
   expect complete_command("end", overlapping).candidates == ["end"]
   expect complete_command("endive va", overlapping).candidates == ["van-long", "van"]
   expect complete_command("endive van", overlapping).candidates == ["van"]
+}
+
+test "lost completes, and is followed by a model only if it can mean a color" {
+  expect complete_command("LO", built_in).candidates == ["lost "]
+  expect complete_command("lost ", built_in).candidates.is_empty()
+
+  named = plant_of(["white", "lost", "lotus"], ["van"])
+  expect complete_command("lo", named).candidates == ["lost ", "lotus "]
+  expect complete_command("lost ", named).candidates == ["van"]
+
+  longer = plant_of(["lost-wax"], ["van"])
+  expect complete_command("los", longer).candidates == ["lost ", "lost-wax "]
+  expect complete_command("lost", longer).candidates == ["lost "]
+  expect complete_command("lost ", longer).candidates == ["van"]
 }
 
 fn plant_of(colors: [Text], models: [Text]) -> Plant {

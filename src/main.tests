@@ -917,8 +917,8 @@ test "at a terminal, Tab lists the plant's names in the file's order" with scena
     started = start_command("--plant line2.txt", has_terminal: true)
     started.type_text("\t")
     wait(1s)
-    expect screen(started).words().list().last_items(7).join(" ")
-      == "white red-pearl red black summary help end"
+    expect screen(started).words().list().last_items(8).join(" ")
+      == "white red-pearl red black summary help end lost"
   })
 }
 
@@ -1089,5 +1089,18 @@ test "a plant may have a color named lost" with scenarios {
     expect output.contains("Painted the lost van as body 2 of block 1.")
     expect amounts_after("Canister:", output)
       == [[3800, 3500, 1450], [3700, 3500, 1450], [1800, 2200, 1000]]
+  })
+}
+
+test "Tab completes lost, and its lines stay on the screen with the output redirected"
+    with scenarios {
+  with_console(() => {
+    started = start_command("", has_piped_output: true, has_terminal: true)
+    enter_lines(started, ["red sedan", ""])
+    press(started, "lo\t", "body> lost")
+    press(started, "200 0 50\r", "body> lost 200 0 50\n{loss_lines}\nbody>")
+    started.type_text("end\r")
+    expect started.wait_for_exit(1s) == 0
+    expect started.stdout() == one_sedan_summary + lost_besides
   })
 }

@@ -144,6 +144,8 @@ pub fn help(plant: Plant) -> Text {
     Type each body's color and model, such as {plant.example()}. Then press Enter to take
     the advice, or type extend, new or cancel. Between bodies, summary shows the
     shift so far, and end shows it and quits.
+    After a test spray, a touch-up or a leak, type lost and the mL of base coat,
+    clear coat and hardener, such as lost 200 0 50, to take them off the canister.
     Colors: {plant.colors.join(", ")}.{models}{needs}
     Full canister: {figures(plant.capacity)}.
     Purge: {figures(plant.purge)}.{changes}

@@ -86,6 +86,8 @@ test "help lists the figures" {
     Type each body's color and model, such as red sedan. Then press Enter to take
     the advice, or type extend, new or cancel. Between bodies, summary shows the
     shift so far, and end shows it and quits.
+    After a test spray, a touch-up or a leak, type lost and the mL of base coat,
+    clear coat and hardener, such as lost 200 0 50, to take them off the canister.
     Colors: black, blue, gray, green, red, silver, white.
     Model      Base coat  Clear coat  Hardener
     coupe         900 mL     1000 mL    300 mL
@@ -100,7 +102,7 @@ test "help lists the figures" {
 }
 
 test "help lists a plant's own figures, with every body and change that has its own" {
-  expect help(line_2).lines()[3..].join("\n") == """
+  expect help(line_2).lines()[5..].join("\n") == """
     Colors: white, red-pearl, red, black.
     Model  Base coat  Clear coat  Hardener
     sedan    1000 mL      900 mL    300 mL
