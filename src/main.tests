@@ -9,7 +9,7 @@ import server/scenarios {
 import ./fixtures { Color, Model, built_in, line_2_file }
 import ./operator { Operator }
 import ./plain_plant { PlainPlant }
-import ./plain_shift { Aside, Finish, Habit, PlainShift }
+import ./plain_shift { Aside, Finish, Habit, PlainShift, Share }
 
 fn with_console(scene: fn()) { scenarios.run(main, autostart: false, scene) }
 
@@ -927,7 +927,7 @@ type FewColors = red | blue | white
 type Portions = Int where 0 <= it <= 4
 type Subject = canister | purge | needs(FewColors, is_van: Bool) | change(FewColors?, FewColors)
 data Figure { subject: Subject, portions: [Portions; 3] }
-data Visit { color: FewColors, is_van: Bool, count: BatchSize, habit: Habit }
+data Visit { loss: [Share; 3]?, color: FewColors, is_van: Bool, count: BatchSize, habit: Habit }
 
 fn van_or_suv(is_van: Bool) -> Model {
   if is_van { :van } else { :suv }
@@ -975,6 +975,7 @@ test "any plant is refused, or runs a shift, just as a plain model does" (
 
   var plain = PlainShift.new(generated)
   for visit in visits {
+    if visit.loss is some(shares) { plain.lose(shares) }
     for _ in 0..visit.count {
       plain.arrive(visit.color.name, van_or_suv(visit.is_van), visit.habit)
     }
@@ -1103,4 +1104,18 @@ test "Tab completes lost, and its lines stay on the screen with the output redir
     expect started.wait_for_exit(1s) == 0
     expect started.stdout() == one_sedan_summary + lost_besides
   })
+}
+
+test "every kind of loss, twice in a block, matches the plain model" with scenarios {
+  base = each(Share.all)
+  var plain = PlainShift.new()
+  for clear in Share.all {
+    for hardener in Share.all {
+      plain.arrive("red", :sedan, :insists_on_new)
+      for _ in 0..2 { plain.lose([base, clear, hardener]) }
+      plain.arrive("red", :van, :tries_to_extend)
+    }
+  }
+
+  check_against(plain, :types_end)
 }

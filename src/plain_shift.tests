@@ -16,7 +16,18 @@ pub type Habit =
   | mistypes_a_confirmation
 
 // What the operator does between two bodies.
-pub type Aside = asks_for_a_summary | leaves_a_blank | forgets_the_model | misspells | is_too_brief
+pub type Aside =
+  | asks_for_a_summary
+  | leaves_a_blank
+  | forgets_the_model
+  | misspells
+  | is_too_brief
+  | loses_some
+  | loses_too_much
+  | mistypes_a_loss
+
+// How much of one component is typed as lost. It goes by the level, so that edges are often met.
+pub type Share = nothing | a_drop | half | all_but_a_drop | everything | a_drop_too_much
 
 // How the input ends.
 pub type Finish = types_end | goes_on_after_end | stops | stops_at_a_choice | stops_at_an_override
@@ -29,6 +40,7 @@ pub type PlainShift {
   left: [Int; 3] = [0, 0, 0],
   used: [Int; 3] = [0, 0, 0],
   purged: [Int; 3] = [0, 0, 0],
+  lost: [Int; 3] = [0, 0, 0],
   pub readonly typed: List<Text> = [],
   pub readonly printed: List<Text> = ["Type each body's color and model, or help, summary or end."],
   pub readonly errors: List<Text> = [],
@@ -174,6 +186,37 @@ pub fn PlainShift.arrive(edit self, color: Str, model: Model, habit: Habit) {
   @printed.push("Canister: {in_words(@left)}")
 }
 
+pub fn PlainShift.lose(edit self, shares: [Share; 3]) {
+  var loss = [0, 0, 0], short = List<Text>()
+  for i in 0..3 {
+    loss[i] = match shares[i] {
+      :nothing => 0
+      :a_drop => 1
+      :half => @left[i] / 2
+      :all_but_a_drop => max(@left[i] - 1, 0)
+      :everything => @left[i]
+      :a_drop_too_much => @left[i] + 1
+    }
+
+    if loss[i] > @left[i] { short.push("{labels[i]} {@left[i]} mL") }
+  }
+
+  line = "lost {loss[0]} {loss[1]} {loss[2]}"
+  if @blocks.is_empty() {
+    @slip("body>", line, "No block is open.")
+  } else if not short.is_empty() {
+    @slip("body>", line, "Can't take off more than is left: {short.join(", ")}.")
+  } else {
+    @answer("body>", line)
+    for i in 0..3 {
+      @left[i] -= loss[i]
+      @lost[i] += loss[i]
+    }
+
+    @printed.extend(["Lost: {in_words(loss)}", "Canister: {in_words(@left)}"])
+  }
+}
+
 fn PlainShift.summarize(edit self) {
   @printed.push("Shift summary")
 
@@ -191,6 +234,7 @@ fn PlainShift.summarize(edit self) {
   @printed.push("Purges: {@blocks.size}")
   @printed.push("Paint used: {in_words(@used)}")
   @printed.push("Of that, purged: {in_words(@purged)}")
+  if @lost != [0, 0, 0] { @printed.push("Lost besides: {in_words(@lost)}") }
 }
 
 pub fn PlainShift.digress(edit self, aside: Aside) {
@@ -208,6 +252,11 @@ pub fn PlainShift.digress(edit self, aside: Aside) {
       @slip("body>", "red vna", explanation)
     }
     :is_too_brief => @slip("body>", "bl van", "Which color: black or blue?")
+    :loses_some => @lose([:half, :a_drop, :nothing])
+    :loses_too_much => @lose([:half, :nothing, :a_drop_too_much])
+    :mistypes_a_loss => {
+      @slip("body>", "lost 1 1", "Type lost and three amounts in mL, such as lost 200 0 50.")
+    }
   }
 }
 

@@ -44,6 +44,19 @@ def check_long_shift():
     ]
 
 
+def check_largest_losses():
+    # Each block's one body leaves 999998 mL of everything, and its losses take it all.
+    write_plant(LINES[:2] + ["color lost", "model van 1 1 1"])
+    ran = run_piped("lost van\n\nlost 999997 1 0\nlost 1 999997 999998\n" * 100_000)
+    assert (ran.returncode, ran.stderr) == (0, "")
+    assert ran.stdout.splitlines()[-3:] == [
+        "Paint used: base coat 200000 mL, clear coat 200000 mL, hardener 200000 mL.",
+        "Of that, purged: base coat 100000 mL, clear coat 100000 mL, hardener 100000 mL.",
+        "Lost besides: base coat 99999800000 mL, "
+        "clear coat 99999800000 mL, hardener 99999800000 mL.",
+    ]
+
+
 def check_long_messages():
     ran = run_piped("pink van\nhelp\n")
     assert ran.stderr == f"canister: line 1: Unknown color. The colors are {', '.join(COLORS)}.\n"
@@ -103,5 +116,6 @@ write_plant(LINES)
 check_long_shift()
 check_long_messages()
 check_terminal()
+check_largest_losses()
 check_one_color_too_many()
 check_most_bad_lines()
