@@ -37,7 +37,7 @@ pub spec fn is_as_chosen(shift: Shift) -> Bool {
 }
 
 // True if every command and choice was understood, and each body that was dropped was canceled.
-pub spec fn is_nothing_lost() -> Bool {
+pub spec fn is_nothing_missed() -> Bool {
   not commands.parse_command failed _
     and not commands.parse_choice failed _
     and choices().count(action => action is none) == cancellations()
@@ -149,7 +149,7 @@ fn handle_arrival(edit operator: Operator, edit shift: Shift, body: Body) {
 
   claim if fails { identical(shift, old shift) }
   claim if succeeds and operator.is_clean_pipe() {
-    (old operator).is_clean_pipe() and is_nothing_lost()
+    (old operator).is_clean_pipe() and is_nothing_missed()
   }
 
   operator.tell(report.advice(shift, body))
@@ -196,13 +196,13 @@ pub fn run(edit operator: Operator, edit shift: Shift) {
   // This holds even if reading fails, or a signal cancels it.
   claim is_as_chosen(shift) and identical(shift.plant, old shift.plant)
 
-  claim if succeeds and operator.is_clean_pipe() { is_nothing_lost() }
+  claim if succeeds and operator.is_clean_pipe() { is_nothing_missed() }
 
   operator.tell("Type each body's color and model, or help, summary or end.")
   suggestions = body_suggestions(shift.plant)
   loop {
     invariant is_as_chosen(shift)
-    invariant if operator.is_clean_pipe() { is_nothing_lost() }
+    invariant if operator.is_clean_pipe() { is_nothing_missed() }
 
     answer = operator.ask("body>", typed => complete_command(typed, shift.plant), suggestions)
     line = match answer {

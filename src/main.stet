@@ -58,7 +58,7 @@ fn run_shift(edit operator: Operator, take plant: Plant) -> u8 {
   claim before report.summary(summarized) { identical(summarized.plant, old plant) }
 
   // A piped run only succeeds if it lost no body.
-  claim if result == 0 and not operator.is_at_terminal { console.is_nothing_lost() }
+  claim if result == 0 and not operator.is_at_terminal { console.is_nothing_missed() }
 
   var shift = Shift.new(plant), exit_code: u8 = 0
   console.run(edit operator, edit shift) catch e {
