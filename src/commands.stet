@@ -57,6 +57,15 @@ fn parse_loss(words: [Str]) -> Amounts? {
 pub fn parse_command(line: Str, plant: Plant) -> Command {
   claim if succeeds and result is :arrival(body) { plant.makes(body) }
 
+  // A loss has four words, so it's never a body's line, and its amounts are the ones typed.
+  claim if succeeds and result is :loss(loss) {
+    line.trim().lower_ascii().words().list() is [first, base, clear, hardener]
+      and first == "lost"
+      and base.parse_digits(10) == loss.base
+      and clear.parse_digits(10) == loss.clear
+      and hardener.parse_digits(10) == loss.hardener
+  }
+
   typed = line.trim().lower_ascii()
   if typed.is_empty() { return :blank }
   if Keyword.from_name(typed) is some(keyword) { return :keyword(keyword) }

@@ -4,7 +4,7 @@ import terminal
 import ./commands
 import ./completion { body_suggestions, complete_choice, complete_command }
 import ./operator { Operator }
-import ./paint { Amounts }
+import ./paint { Amounts, Component }
 import ./plant { Body }
 import ./report
 import ./shift { Action, Shift }
@@ -28,19 +28,44 @@ spec fn accepted(bodies: [Body], actions: [Action?]) -> [Body] {
   if action is none { earlier } else { earlier + [body] }
 }
 
+// The well-formed losses that the operator has typed, in order.
+spec fn losses() -> [Amounts] {
+  commands.parse_command.calls.filter_map(call => match call.result {
+    some(:loss(loss)) => loss
+    else => none
+  })
+}
+
+// Whether each of them fitted what was left in an open block.
+spec fn fitted() -> [Bool] { Shift.can_lose.calls.map(call => call.result == some(true)) }
+
+// The total of those that did.
+spec fn total_taken(typed: [Amounts], fits: [Bool], component: Component) -> Int {
+  loss = typed.last() else return 0
+  fit = fits.last() else return 0
+  earlier = total_taken(typed[..typed.size - 1], fits[..fits.size - 1], component)
+  if fit { earlier + loss.amount(component) } else { earlier }
+}
+
 // True if the shift has just the bodies that the operator has accepted, each once and in order,
-// and a purge for each new block that they chose.
+// a purge for each new block that they chose, and each loss that fitted, once.
 pub spec fn is_as_chosen(shift: Shift) -> Bool {
   arrivals().size == choices().size
     and shift.painted() == accepted(arrivals(), choices())
     and shift.purges() == choices().count(action => action == :new)
+    and losses().size == fitted().size
+    and every component in Component.all {
+      shift.lost(component) == total_taken(losses(), fitted(), component)
+    }
 }
 
-// True if every command and choice was understood, and each body that was dropped was canceled.
+// True if every command and choice was understood, each body that was dropped was canceled, and
+// every loss was taken.
 pub spec fn is_nothing_missed() -> Bool {
   not commands.parse_command failed _
     and not commands.parse_choice failed _
     and choices().count(action => action is none) == cancellations()
+    and not fitted().has(false)
 }
 
 spec fn cancellations() -> Int {
@@ -147,6 +172,7 @@ fn handle_arrival(edit operator: Operator, edit shift: Shift, body: Body) {
     identical(shift, old shift)
   }
 
+  claim every component in Component.all { shift.lost(component) == (old shift).lost(component) }
   claim if fails { identical(shift, old shift) }
   claim if succeeds and operator.is_clean_pipe() {
     (old operator).is_clean_pipe() and is_nothing_missed()
@@ -163,6 +189,19 @@ fn handle_arrival(edit operator: Operator, edit shift: Shift, body: Body) {
 }
 
 fn handle_loss(edit operator: Operator, edit shift: Shift, loss: Amounts) {
+  // A loss that fits is taken once, as it was typed. Any other changes nothing, and is a mistake.
+  claim fitted() == [(old shift).can_lose(loss)]
+  claim if fitted()[0] {
+    every component in Component.all {
+      shift.lost(component) == (old shift).lost(component) + loss.amount(component)
+    }
+  } else {
+    identical(shift, old shift) and not operator.is_clean_pipe()
+  }
+
+  claim if operator.is_clean_pipe() { (old operator).is_clean_pipe() and is_nothing_missed() }
+  claim Operator.ask never called and Operator.confirm never called
+
   if not shift.can_lose(loss) {
     operator.reject_line(report.cannot_lose(shift, loss))
     return
@@ -176,6 +215,7 @@ fn handle_loss(edit operator: Operator, edit shift: Shift, loss: Amounts) {
 pub fn run(edit operator: Operator, edit shift: Shift) {
   proved require shift.blocks.is_empty()
   claim never uses Shift.paint except [handle_arrival]
+  claim never uses Shift.lose except [handle_loss]
   claim never uses Console except [Operator.tell, terminal.prompt, screen_io.ScreenIo]
   claim before commands.parse_command(line, _) {
     last Operator.ask returned :text(typed) and typed == line
@@ -192,6 +232,7 @@ pub fn run(edit operator: Operator, edit shift: Shift) {
   claim if fails { Operator.ask failed _ or Operator.confirm failed _ }
 
   claim before report.summary(summarized) { identical(summarized.plant, old shift.plant) }
+  claim before report.summary(summarized) { is_as_chosen(summarized) }
 
   // This holds even if reading fails, or a signal cancels it.
   claim is_as_chosen(shift) and identical(shift.plant, old shift.plant)

@@ -32,6 +32,7 @@ pub spec fn Shift.painted(self) -> [Body] { @blocks.flat_map(block => block.bodi
 pub fn Shift.new(take plant: Plant) -> Shift {
   proved require plant.can_paint_every_body()
   claim identical(result.plant, old plant) and result.blocks.is_empty() and result.purges() == 0
+  claim every component in Component.all { result.lost(component) == 0 }
 
   Shift { plant }
 }
@@ -148,6 +149,7 @@ pub fn Shift.used(self, component: Component) -> i128 {
   // That's the sum of every painted body's needs, plus the purges.
   claim result == @painted().sum(body => body.needs.amount(component)) + @purged(component)
 
-  @blocks.sum(block => i128(block.capacity.amount(component) - block.left(component)))
-    - @lost(component)
+  @blocks.sum(block => {
+    i128(block.capacity.amount(component) - block.left(component) - block.lost.amount(component))
+  })
 }
