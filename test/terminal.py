@@ -87,6 +87,22 @@ def check_redirected_output(redirection, term, summaries_shown):
     assert console.shown.count("\n") == console.shown.count("\r\n"), console.shown
 
 
+def check_loss():
+    console = Console('"$PROGRAM" > shift.log')
+    console.paint_red_sedan()
+    console.press(
+        "lo\t200 0 50\r",
+        "Lost: base coat 200 mL, clear coat 0 mL, hardener 50 mL.",
+        "Canister: base coat 6500 mL, clear coat 5900 mL, hardener 2050 mL.",
+        "body>",
+    )
+    console.press("end\r")
+    assert console.finish() == 0
+    assert LOG.read_text() == (
+        ONE_SEDAN + "Lost besides: base coat 200 mL, clear coat 0 mL, hardener 50 mL.\n"
+    )
+
+
 def check_no_screen(term):
     assert Console('"$PROGRAM" > shift.log 2>&1', term).finish() == 2
     assert LOG.read_text() == (
@@ -114,6 +130,8 @@ for term in ["xterm", "dumb"]:
     check_redirected_output("> shift.log", term, summaries_shown=1)
     check_redirected_output("| tee shift.log", term, summaries_shown=2)
     check_no_screen(term)
+
+check_loss()
 
 for asks_to_end in [False, True]:
     check_closed_terminal("", asks_to_end, -signal.SIGHUP)
