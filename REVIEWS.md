@@ -67,3 +67,61 @@ Each of these was tried. They look deliberate, or are named in README.md or NOTE
 7. Input that's cut short inside its last number is taken without warning. A pipe that ends with
    `lost 200 0 5`, for `50`, exits with 0. A plant file that ends with `needs red van 1900 1300 4`, for
    `450`, is accepted, and the hardener's level then reads high.
+
+## 2027-01-07, a second look, of 3c7777f
+
+Two more bugs, both about keys that are typed while the screen is behind. The code hasn't changed since
+the review above, so its bugs stand. I didn't repeat its checks of the advice, levels and totals.
+
+### What I tried
+- The editor's other keys: Backspace and Ctrl-U typed ahead, Ctrl-R, Ctrl-S, Esc, Tab's lists with names
+  out of order, pastes of several lines, and an Enter that's sent as CR LF.
+- An early Enter, 0 to 200 ms after a body, and on paused, slow and lagging screens.
+- Four signals and a closed terminal, each in 11 states of the editor and 6 at `TERM=dumb`, such as a
+  half-typed loss, a search and an unfinished paste. Only SIGQUIT at `TERM=dumb` lost the summary (5 above).
+- Ctrl-Z and then `bg`, `fg` or `kill %1`. An unset or unknown `TERM`, `NO_COLOR`, and `2> file`.
+- Signals in the middle of 3,000,000 piped bodies. Each summary counted just the bodies that were painted.
+- A program that pipes in a line at a time, closed streams, and `--plant` empty, twice or as `/dev/stdin`.
+- 1,500 bodies typed and canceled in the editor, and 500 on the largest plant. Neither slowed or grew.
+
+### Bugs
+**1. A Backspace that's typed ahead can be dropped, so a loss that was corrected is taken uncorrected.**
+- Input: use full.txt and the screen of 100 KB a second from above, with `TERM=xterm` and `> shift.log`.
+  Accept `a0 x0`. Send `help`, Enter and `lost 2000` together, as a link does after a stall. A second
+  later, while the help scrolls, type Backspace, ` 0 50` and Enter. Then type `end`.
+- Right answer: the line is `lost 200 0 50`, which leaves 6600 mL of base coat. That's what the same keys
+  give on a fast screen, and at `TERM=dumb`.
+- What happened, 3 times in 3: `Lost: base coat 2000 mL, clear coat 0 mL, hardener 50 mL.`, with 4800 mL
+  left, and 2000 mL in shift.log's `Lost besides`. Nothing is asked, and a loss can't be taken back.
+- It also happens at a steady 8 keys a second, 3 times in 3. Type `help` and Enter twice, and `lost 2000`
+  during the first help. Type the Backspace and the rest during the second. One `help` didn't do it.
+- On a fast screen it takes a machine's timing. With the built-in figures, I sent `summary`, Enter and
+  `lost 001`, and then Backspace, ` 0 0` and Enter up to 1.5 ms later. 9 tries in 150 lost 1 mL, not 0.
+
+**2. On a slow or lagging screen, Enter accepts advice that hasn't been shown yet.**
+- Input: use the built-in figures, on a pseudo-terminal that's read at 960 bytes a second, like a link of
+  9600 baud. Accept `red sedan`. Type `help` and Enter, 0.2 s later `red van` and Enter, and 0.5 s later
+  Enter again, while the help is still scrolling.
+- Right answer: the van goes on waiting. NOTES.md says that an Enter that's pressed before the advice is
+  shown doesn't accept it, and its rule 9 is the owner's own.
+- What happened: `Painted the red van as body 2 of block 1.`, which can't be taken back. The advice came
+  on the screen 1.9 s after that Enter with `TERM=xterm`, and 0.2 s after it with `TERM=dumb`.
+- It needs no `help` if the screen lags. Leave it unread for half a second, and in that time type
+  `red van` and two Enters, 0.2 s apart. Each of these did it 3 times in 3, with either `TERM`.
+- A screen that's paused by Ctrl-S at `TERM=dumb` is fine: that Enter is ignored.
+
+### For the owner to decide
+Each of these was tried. They look deliberate, or come with the line editor, but could hurt.
+1. A color may begin with `end`, and then completing it can end the shift. With `color endive`, type `en`
+   and Tab. The line is now `end`, though it reads `endive van`, with the rest dimmed. Enter ends the
+   shift without asking, and a shift can't be resumed.
+2. Ctrl-R and Ctrl-S start a search, which neither `help` nor README.md mentions. After the advice, press
+   Ctrl-S, and type `cancel` and Enter. The word is thrown away, and one more Enter paints the body. At
+   `body>`, Ctrl-R, `summary` and Enter leave `black suv` on the line.
+3. Ctrl-\ loses the summary in the line editor too, if it comes between two prompts, as during the slow
+   `help` above. At a prompt it does nothing.
+4. Two shifts' files that are piped in together, each closed by `end`, give just the first one's totals.
+   Nothing says that the rest was left unread.
+5. In a plant file, a CR with no LF doesn't end a comment, though an editor may show a new line there.
+   `# Solid colors`, CR, `needs white van 2400 0 500` is accepted with the `needs` ignored, so the base
+   coat's level reads high.
