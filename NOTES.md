@@ -1,10 +1,7 @@
 # Notes
 
 ## Open questions
-1. What about a loss of more than the canister holds? The ticket allows any amount up to 1000000 mL,
-   but no level may go below zero, and taking off less than was typed would make the totals wrong.
-   So the whole entry is refused, with the level of each component that's short, and piped, it's a
-   mistake. The levels still read high until the operator types a loss that fits.
+None.
 
 ## Rules that must always hold
 1. A block is extended only if every component that the body needs is still in the canister.
@@ -25,6 +22,7 @@
 14. Each loss that's taken is counted exactly once in the summary's totals. One that's refused
     changes nothing.
 15. In a shift with no `lost` entry, the advice, the levels and the summaries show no sign of losses.
+16. A loss of more than is left of any component is refused whole.
 
 ## Other rules
 - `--plant FILE` replaces all the built-in figures, which are the made-up ones in src/plant.stet.
@@ -40,6 +38,8 @@
   line gives the shift's losses, which the other lines don't count. `lost 0 0 0` doesn't bring it.
 - Between bodies, `lost B C H` takes paint off the open block's canister, and asks nothing. The block
   stays open, even with an empty canister. With no block open, it's refused.
+- A loss that's too large is told the level of each component that's short. The levels stay as they
+  were until the operator types a loss that fits.
 - A loss's amounts are only digits, from 0 to 1000000. Its form is checked before anything else.
 - A line that begins with the word `lost` is a loss, unless it has two words, which begin one of the
   plant's colors and one of its models. Then it's read as a body.

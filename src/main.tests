@@ -1119,3 +1119,14 @@ test "every kind of loss, twice in a block, matches the plain model" with scenar
 
   check_against(plain, :types_end)
 }
+
+test "a refused loss isn't in the summary that a SIGINT leaves" with scenarios {
+  with_console(() => {
+    started = start_command("", has_piped_output: true, has_terminal: true)
+    enter_lines(started, ["red sedan", ""])
+    press(started, "lost 6701 0 0\r", "Can't take off more than is left: base coat 6700 mL.\nbody>")
+    started.signal(:int)
+    expect started.wait_for_exit(1s) == 130
+    expect started.stdout() == one_sedan_summary
+  })
+}
