@@ -1130,3 +1130,30 @@ test "a refused loss isn't in the summary that a SIGINT leaves" with scenarios {
     expect started.stdout() == one_sedan_summary
   })
 }
+
+const ctrl_r = "\u{12}"
+const ctrl_s = "\u{13}"
+
+test "Ctrl-S and Ctrl-R don't throw away what's typed next" with scenarios {
+  with_console(() => {
+    started = start_command("", has_piped_output: true, has_terminal: true)
+    enter_lines(started, ["red sedan", "", "red van"])
+    press(started, "{ctrl_s}cancel\r", "The red van was not painted.\nbody>")
+    press(started, "red van\r", "[extend]>")
+    press(started, "{ctrl_r}new\r", "Override the advice? [y/N]")
+    press(
+      started,
+      "y\r",
+      """
+        Painted the red van as body 1 of block 2.
+        Canister: base coat 5800 mL, clear coat 5500 mL, hardener 1950 mL.
+        body>
+        """,
+    )
+    press(
+      started,
+      "{ctrl_s}lost 200 0 50\r",
+      "base coat 5600 mL, clear coat 5500 mL, hardener 1900 mL.\nbody>",
+    )
+  })
+}
