@@ -1157,3 +1157,44 @@ test "Ctrl-S and Ctrl-R don't throw away what's typed next" with scenarios {
     )
   })
 }
+
+test "no control key makes the editor paint a body that's then canceled" with scenarios {
+  key = Char(u8(each(0..32)))
+  if key is '\r' | '\n' { return }  // These are Enter.
+  with_console(() => {
+    started = start_with_red_van()
+    enter_lines(started, ["red van"])
+    started.type_text("{key}")
+    wait(2s)
+    enter_lines(started, ["cancel", ""])
+    expect started.stdout().count("Painted") == 1
+  })
+}
+
+type KeyPosition = Int where 0 <= it <= 20
+data Slip { before: KeyPosition, is_ctrl_r: Bool }
+
+test "wherever Ctrl-R and Ctrl-S are pressed, the screen is as it would be without them" (
+  entries: [(Remark, List<Slip>); 5],
+) with scenarios {
+  with_console(() => {
+    steady = start_command("", has_terminal: true)
+    slipping = start_command("", has_terminal: true)
+    for (remark, slips) in entries {
+      steady.type_text(remark.keys)
+      for position, key in remark.keys.char_list() {
+        for slip in slips
+            .filter(slip => slip.before % remark.keys.size == position)
+            .first_items(2) {
+          slipping.type_text(if slip.is_ctrl_r { ctrl_r } else { ctrl_s })
+        }
+
+        slipping.type_text("{key}")
+      }
+
+      wait(1s)
+    }
+
+    expect screen(slipping, rows: 200) == screen(steady, rows: 200)
+  })
+}
