@@ -72,5 +72,6 @@ None.
   Tab completes any other spelling too.
 - Tab lists `summary`, `help`, `end` and `lost` after the colors, or among them if those are
   alphabetical. It puts a space after `lost`, and then offers models only if a color begins that way.
+- In the line editor, Ctrl-R and Ctrl-S do nothing.
 - Up and Down go through all the colors and models, then their other spellings, and not through
   earlier lines.

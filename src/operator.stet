@@ -5,7 +5,7 @@ import system
 import terminal
 import extra/prompt { LineResult }
 import extra/term_ui { Completions }
-import ./hangup { Hangup, HangupFlag, Watch }
+import ./keyboard { Hangup, HangupFlag, Watch }
 
 // Nobody reads a question and answers it this quickly.
 const reaction_time = 100ms

@@ -1,6 +1,10 @@
-// Notices that the terminal has gone away, which the prompt library reports just like a Ctrl-D.
+// The keys on their way to the line editor.
 import screen_io { ScreenIo }
 
+// Ctrl-R and Ctrl-S would start a search of the suggestions, which swallows what's typed next.
+const search_keys = ascii_set("\u{12}\u{13}")
+
+// The prompt library reports a terminal that has gone away just like a Ctrl-D.
 // A provider that waits can't keep any state, so Watch passes what it sees to this port.
 pub port Hangup {
   note()
@@ -19,9 +23,13 @@ pub data Watch {}
 
 pub Watch is ScreenIo {
   fn read(self, max_bytes: Size) -> ScreenIo.read {
-    keys = ScreenIo.read(max_bytes)
-    if keys is :closed { Hangup.note() }
-    keys
+    loop {
+      input = ScreenIo.read(max_bytes)
+      if input is :closed { Hangup.note() }
+      :bytes(typed) = input else return input
+      keys = typed.filter(key => not search_keys.has(key))
+      if not keys.is_empty() { return :bytes(keys) }
+    }
   }
 
   forward size, palette, is_full_screen, hold, release, draw, write, wait_for_resize, suspend
