@@ -54,6 +54,9 @@ fn run_shift(edit operator: Operator, take plant: Plant) -> u8 {
   claim after console.run returned _ { report.summary called }
   claim after console.run failed _ { report.summary called }
 
+  // A plain write to standard error waits for a stalled screen without noticing a signal.
+  claim never uses Log
+
   // Every summary goes by this plant's figures.
   claim before report.summary(summarized) { identical(summarized.plant, old plant) }
 
