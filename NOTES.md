@@ -23,6 +23,8 @@ None.
     changes nothing.
 15. In a shift with no `lost` entry, the advice, the levels and the summaries show no sign of losses.
 16. A loss of more than is left of any component is refused whole.
+17. A shift that SIGINT, SIGTERM or SIGHUP ends leaves its whole summary in the output's file, once,
+    whatever the screen is doing.
 
 ## Other rules
 - `--plant FILE` replaces all the built-in figures, which are the made-up ones in src/plant.stet.
@@ -51,6 +53,8 @@ None.
 - The summary is also printed when the input ends or the terminal goes away, when the input can't be
   read (exit code 1), and at SIGINT, SIGTERM or SIGHUP. None of these asks first, and a body that's
   still waiting for its choice isn't painted.
+- At a signal, text that the screen hasn't taken is dropped, and so are a pipe's mistakes that standard
+  error hasn't taken.
 - Case doesn't matter. A color, a model or a choice may be cut short if only one name begins that
   way, but `summary`, `help`, `end` and `lost` have to be typed in full.
 - Names are listed in the plant's order. A whole name wins over a longer one that begins with it,

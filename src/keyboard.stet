@@ -1,5 +1,6 @@
 // The keys on their way to the line editor.
 import screen_io { ScreenIo }
+import ./screen
 
 // Ctrl-R and Ctrl-S would start a search of the suggestions, which swallows what's typed next.
 const search_keys = ascii_set("\u{12}\u{13}")
@@ -32,5 +33,11 @@ pub Watch is ScreenIo {
     }
   }
 
-  forward size, palette, is_full_screen, hold, release, draw, write, wait_for_resize, suspend
+  fn draw(self, text: Str) -> ScreenIo.draw {
+    drawn = ScreenIo.draw(text)
+    _ = screen.catch_up()
+    drawn
+  }
+
+  forward size, palette, is_full_screen, hold, release, write, wait_for_resize, suspend
 }

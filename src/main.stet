@@ -3,14 +3,17 @@ must only panic explicitly
 
 import cli
 import io
+import screen_io
 import sockets
 import system
 import tasks
+import terminal
 import ./console
 import ./operator { Operator }
 import ./plant { Plant }
 import ./plant_file { Refusal }
 import ./report
+import ./screen
 import ./shift { Shift }
 
 // Every summary counts just what the operator chose.
@@ -54,8 +57,9 @@ fn run_shift(edit operator: Operator, take plant: Plant) -> u8 {
   claim after console.run returned _ { report.summary called }
   claim after console.run failed _ { report.summary called }
 
-  // A plain write to standard error waits for a stalled screen without noticing a signal.
-  claim never uses Log
+  // A plain write to standard error waits for a stalled screen without noticing a signal. The
+  // operator sends the prompt library's writes through the Screen.
+  claim never uses Log except [screen.Backlog.write_error, terminal.prompt, screen_io.ScreenIo]
 
   // Every summary goes by this plant's figures.
   claim before report.summary(summarized) { identical(summarized.plant, old plant) }
@@ -65,8 +69,11 @@ fn run_shift(edit operator: Operator, take plant: Plant) -> u8 {
 
   var shift = Shift.new(plant), exit_code: u8 = 0
   console.run(edit operator, edit shift) catch e {
-    exit_code = if tasks.is_canceled() { 1 } else { io.report(1, "canister: {e}") }
+    if not tasks.is_canceled() { operator.report("{e}") }
+    exit_code = 1
   }
+
+  operator.finish()
 
   // Nothing is saved, so the summary is printed however the shift ended.
   Console.print(report.summary(shift))

@@ -1,7 +1,8 @@
 // These tests run the real main on a simulated machine, with piped lines or at a terminal.
+import exec { Exec }
 import sim
-import system { FakeLog, FakeStdout }
-import unix { FakeTerminal, SignalKind }
+import system { FakeStdout }
+import unix { FakeStderr, FakeTerminal, SignalKind, Stderr }
 import extra/tui
 import server/scenarios {
   CommandResult, HostProcess, becomes_true, run_command, start_command, wait, write_file,
@@ -503,7 +504,8 @@ test "if the input can't be read, the summary is printed and a waiting body isn'
     with Stdin = BrokenInput { unread: [] },
       Terminal = FakeTerminal { attached: false },
       Console, Stdout = FakeStdout.new(),
-      Log = FakeLog.new() {
+      Stderr = FakeStderr.new() {
+  Exec.standard_stream.answer_next(:failed(:other))
   stage = each(Stage.all)
   Stdin.unread = copy "red van\n\n{stage.keys}".bytes
   var broken = Operator.new()
@@ -511,7 +513,8 @@ test "if the input can't be read, the summary is printed and a waiting body isn'
   output = Stdout.out.utf8_lossy()
   expect output.ends_with("{stage.prompt}\n{one_van_summary}")
   expect_one_van(output)
-  expect Log.lines == [`canister: "standard input": the system reported an error`]
+  expect Stderr.bytes.utf8_lossy().lines()
+    == [`canister: "standard input": the system reported an error`]
 }
 
 const one_sedan_summary = """

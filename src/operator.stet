@@ -3,9 +3,11 @@ import io
 import screen_io { ScreenIo }
 import system
 import terminal
+import unix { Stderr }
 import extra/prompt { LineResult }
 import extra/term_ui { Completions }
 import ./keyboard { Hangup, HangupFlag, Watch }
+import ./screen { Backlog, DrawnErrors, DrawnOutput, Screen }
 
 // Nobody reads a question and answers it this quickly.
 const reaction_time = 100ms
@@ -14,6 +16,7 @@ pub type Operator {
   input: io.Reader,
   pub readonly is_at_terminal: Bool,
   has_editor: Bool,
+  backlog: Backlog,
   hangup: HangupFlag = HangupFlag.new(),
   is_redirected: Bool,  // The operator is at a terminal, but standard output goes elsewhere.
   plain_lines_read: Int = 0,
@@ -33,12 +36,40 @@ pub fn Operator.new() -> Operator {
   is_redirected = is_at_terminal and not Terminal.is_terminal(:output)
   if is_redirected and not Terminal.is_terminal(:error) { fail NoScreen {} }
 
-  Operator { input: io.stdin(), is_at_terminal, has_editor: is_at_terminal, is_redirected }
+  Operator {
+    input: io.stdin(),
+    is_at_terminal,
+    has_editor: is_at_terminal,
+    backlog: Backlog.new(),
+    is_redirected,
+  }
 }
 
 // Prints a line of the conversation, where the operator will see it.
-pub fn Operator.tell(self, text: Str) {
-  if @is_redirected { io.print_error(text) } else { Console.print(text) }
+pub fn Operator.tell(edit self, text: Str) {
+  if not @is_at_terminal { return Console.print(text) }
+
+  line = "{text}\n"
+  with Screen = edit @backlog {
+    if @is_redirected { Screen.write_error(line) } else { Screen.write_output(line) }
+    _ = screen.catch_up()
+  }
+}
+
+// Prints a line to standard error.
+pub fn Operator.report(edit self, problem: LogLine) {
+  with Screen = edit @backlog {
+    Screen.write_error("canister: {problem}\n")
+    _ = screen.catch_up()
+  }
+}
+
+// Ends the conversation, so that the summary can be printed.
+pub fn Operator.finish(edit self) {
+  is_whole = with Screen = edit @backlog { screen.catch_up() }
+
+  // A signal has cut the screen's text short, perhaps in the middle of a line.
+  if not is_whole and Terminal.is_terminal(:output) { Console.print("") }
 }
 
 // True if the input is piped, and no mistake has been noted in it.
@@ -49,7 +80,7 @@ pub fn Operator.note_mistake(edit self, description: Str) {
   claim not @is_clean_pipe()
 
   if @is_at_terminal { return }
-  Log.line("canister: {system.unquoted_line(description)}")
+  @report(system.unquoted_line(description))
   @has_piped_mistake = true
 }
 
@@ -99,12 +130,17 @@ fn Operator.ask_in_editor(
   // This drops an early Enter without asking again, but only if no other key came before it.
   editor.drops_stray_enter = true
   asked_at = Clock.monotonic()
-  terminal.prompt(screen => with Hangup = edit @hangup, ScreenIo = screen, ScreenIo = Watch {} {
-    loop {
-      answer = editor.read(complete)
-      if not (answer is :text(line) and is_stray_enter(line, asked_at)) { return answer }
-    }
-  })
+  with Screen = edit @backlog,
+      Stdout = DrawnOutput {},
+      Stderr = DrawnErrors {},
+      Hangup = edit @hangup {
+    terminal.prompt(prompt_io => with ScreenIo = prompt_io, ScreenIo = Watch {} {
+      loop {
+        answer = editor.read(complete)
+        if not (answer is :text(line) and is_stray_enter(line, asked_at)) { return answer }
+      }
+    })
+  }
 }
 
 // The editor shows the rest of the last of `suggestions` that starts with what has been typed.
@@ -157,11 +193,14 @@ pub fn Operator.confirm(edit self, question: Str) -> Bool {
   claim before prompt.confirm(_, default) { default == false }
 
   if @has_editor {
-    return terminal.prompt(
-      screen => with Hangup = edit @hangup, ScreenIo = screen, ScreenIo = Watch {} {
+    with Screen = edit @backlog,
+        Stdout = DrawnOutput {},
+        Stderr = DrawnErrors {},
+        Hangup = edit @hangup {
+      return terminal.prompt(prompt_io => with ScreenIo = prompt_io, ScreenIo = Watch {} {
         prompt.confirm(question, false) catch screen_io.Interrupted(_) { false }
-      }
-    )
+      })
+    }
   }
 
   loop {

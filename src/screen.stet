@@ -1,0 +1,89 @@
+// Writes to the terminal and to standard error. A plain write to a stalled screen would stop the
+// whole program, which then couldn't print its summary at a signal. So here text is queued, and
+// catch_up waits for it in a way that a signal can end.
+import exec { Exec }
+import net { ConnId, Net }
+import unix { Stderr }
+
+pub port Screen {
+  write_output(bytes: [u8])
+  write_error(bytes: [u8])
+
+  // Sends what there's room for. Returns the stream that's holding up the rest, if any.
+  send() -> ConnId?
+}
+
+data Piece { to: ConnId, bytes: List<u8> }
+
+// A stream is none if it isn't the screen's, or can't be opened, as on a test's simulated machine.
+pub shared type Backlog { output: ConnId?, errors: ConnId?, unsent: Deque<Piece> = Deque() }
+
+fn open(stream: exec.Stream) -> ConnId? {
+  :ok(conn) = Exec.standard_stream(stream) else return none
+  conn
+}
+
+pub fn Backlog.new() -> Backlog {
+  Backlog {
+    output: if Terminal.is_terminal(:output) { open(:output) } else { none },
+    errors: open(:error),
+  }
+}
+
+fn Backlog.add(edit self, to: ConnId, bytes: [u8]) {
+  @unsent.push_back(Piece { to, bytes })
+  _ = @send()
+}
+
+pub Backlog is Screen {
+  fn write_output(edit self, bytes: [u8]) {
+    if @output is some(to) { @add(to, bytes) } else { Stdout.write(bytes) }
+  }
+
+  fn write_error(edit self, bytes: [u8]) {
+    if @errors is some(to) { @add(to, bytes) } else { _ = Stderr.write(bytes) }
+  }
+
+  fn send(edit self) -> ConnId? {
+    while @unsent.pop_front() is some(piece) {
+      // If the stream has closed, there's nobody left to tell.
+      if Net.write_some(piece.to, piece.bytes) is :sent(count) and count < piece.bytes.size {
+        @unsent.push_front(Piece { to: piece.to, bytes: piece.bytes[count..] })
+        return piece.to
+      }
+    }
+
+    none
+  }
+}
+
+// Waits until all that was written has been taken. Returns false if a signal comes first.
+pub fn catch_up() -> Bool {
+  while Screen.send() is some(behind) {
+    if Net.wait_for_any([], [behind]) is not :ready(_) { return false }
+  }
+
+  true
+}
+
+// These two bring what the prompt library draws to the Screen.
+pub data DrawnErrors {}
+pub data DrawnOutput {}
+
+pub DrawnErrors is Stderr {
+  fn write(self, bytes: [u8]) -> Stderr.write {
+    Screen.write_error(bytes)
+    :done
+  }
+}
+
+pub DrawnOutput is Stdout {
+  fn write(self, bytes: [u8]) { Screen.write_output(bytes) }
+
+  fn write_unbuffered(self, bytes: [u8], _more_ms: Int) -> Stdout.write_unbuffered {
+    @write(bytes)
+    :done
+  }
+
+  forward flush
+}
