@@ -16,7 +16,7 @@ None.
 9. An operator at a terminal never accepts advice that wasn't put on their screen.
 10. A piped run that exits with 0 understood every line that it read, painted every body that
     wasn't canceled, and took every loss.
-11. Where lines can be edited, no number of Ctrl-D presses ends the shift without a yes.
+11. In the line editor, the keyboard ends a shift only by `end`, or by a yes to `End the shift?`.
 12. A plant that's accepted can paint each of its bodies in a new block, whatever came before.
 13. The levels are a full canister less the block's purge, its bodies' needs and its losses.
 14. Each loss that's taken is counted exactly once in the summary's totals. One that's refused
@@ -25,6 +25,7 @@ None.
 16. A loss of more than is left of any component is refused whole.
 17. A shift that SIGINT, SIGTERM or SIGHUP ends leaves its whole summary in the output's file, once,
     whatever the screen is doing.
+18. What the operator types means the same on a slow screen as on a fast one, apart from an early Enter.
 
 ## Other rules
 - `--plant FILE` replaces all the built-in figures, which are the made-up ones in src/plant.stet.
@@ -76,6 +77,7 @@ None.
   Tab completes any other spelling too.
 - Tab lists `summary`, `help`, `end` and `lost` after the colors, or among them if those are
   alphabetical. It puts a space after `lost`, and then offers models only if a color begins that way.
-- In the line editor, Ctrl-R and Ctrl-S do nothing.
+- In the line editor, Ctrl-R, Ctrl-S and Ctrl-\ do nothing. A key that's pressed while the console is
+  printing waits for the next prompt, so Ctrl-C doesn't cut `help` short, and Ctrl-S doesn't pause it.
 - Up and Down go through all the colors and models, then their other spellings, and not through
   earlier lines.

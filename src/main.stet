@@ -8,6 +8,7 @@ import sockets
 import system
 import tasks
 import terminal
+import unix { SignalKind }
 import ./console
 import ./operator { Operator }
 import ./plant { Plant }
@@ -68,6 +69,7 @@ fn run_shift(edit operator: Operator, take plant: Plant) -> u8 {
   claim if result == 0 and not operator.is_at_terminal { console.is_nothing_missed() }
 
   var shift = Shift.new(plant), exit_code: u8 = 0
+  operator.begin()
   console.run(edit operator, edit shift) catch e {
     if not tasks.is_canceled() { operator.report("{e}") }
     exit_code = 1
@@ -90,8 +92,11 @@ fn main() -> u8 {
 
   var operator = Operator.new() catch e { return io.report(2, "canister: {e}") }
 
-  (exit_code, received) =
-    sockets.until_signal([:int, :term, :hup], 5s, () => run_shift(edit operator, figures))
+  // The editor gives the keyboard back just before the summary, which a Ctrl-\ then mustn't stop.
+  var signals: List<SignalKind> = [:int, :term, :hup]
+  if operator.has_editor { signals.push(:quit) }
+
+  (exit_code, received) = sockets.until_signal(signals, 5s, () => run_shift(edit operator, figures))
   if received is some(signal) { Signals.exit_with_signal(signal) }
   exit_code
 }

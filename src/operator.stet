@@ -3,7 +3,7 @@ import io
 import screen_io { ScreenIo }
 import system
 import terminal
-import unix { Stderr }
+import unix { InputMode, Stderr, Stream }
 import extra/prompt { LineResult }
 import extra/term_ui { Completions }
 import ./keyboard { Hangup, HangupFlag, Watch }
@@ -15,7 +15,8 @@ const reaction_time = 100ms
 pub type Operator {
   input: io.Reader,
   pub readonly is_at_terminal: Bool,
-  has_editor: Bool,
+  pub readonly has_editor: Bool,
+  usual_mode: InputMode? = none,  // It's set while the console holds the keyboard.
   backlog: Backlog,
   hangup: HangupFlag = HangupFlag.new(),
   is_redirected: Bool,  // The operator is at a terminal, but standard output goes elsewhere.
@@ -39,17 +40,34 @@ pub fn Operator.new() -> Operator {
   Operator {
     input: io.stdin(),
     is_at_terminal,
-    has_editor: is_at_terminal,
+    has_editor: is_at_terminal and Env.get("TERM") != "dumb",
     backlog: Backlog.new(),
     is_redirected,
   }
+}
+
+// Between its prompts, the line editor would leave the terminal in its usual mode. There Ctrl-C is
+// a signal, and Backspace only sees what was typed since the last prompt. So the keys are kept raw
+// for the whole conversation, and each waits its turn for the editor.
+pub fn Operator.begin(edit self) {
+  if @has_editor and Terminal.set_input_mode(:raw) is :done(found) { @usual_mode = found }
+}
+
+fn Operator.release_keyboard(edit self) {
+  if @usual_mode.take() is some(mode) { _ = Terminal.set_input_mode(mode) }
+}
+
+// Adds a line break. A raw terminal doesn't return to the margin by itself.
+fn Operator.as_line(self, text: Str, stream: Stream) -> Text {
+  is_raw = @usual_mode is not none and Terminal.is_terminal(stream)
+  if is_raw { "{text}\n".replace("\n", "\r\n") } else { "{text}\n" }
 }
 
 // Prints a line of the conversation, where the operator will see it.
 pub fn Operator.tell(edit self, text: Str) {
   if not @is_at_terminal { return Console.print(text) }
 
-  line = "{text}\n"
+  line = @as_line(text, if @is_redirected { :error } else { :output })
   with Screen = edit @backlog {
     if @is_redirected { Screen.write_error(line) } else { Screen.write_output(line) }
     _ = screen.catch_up()
@@ -58,8 +76,9 @@ pub fn Operator.tell(edit self, text: Str) {
 
 // Prints a line to standard error.
 pub fn Operator.report(edit self, problem: LogLine) {
+  line = @as_line("canister: {problem}", :error)
   with Screen = edit @backlog {
-    Screen.write_error("canister: {problem}\n")
+    Screen.write_error(line)
     _ = screen.catch_up()
   }
 }
@@ -67,6 +86,7 @@ pub fn Operator.report(edit self, problem: LogLine) {
 // Ends the conversation, so that the summary can be printed.
 pub fn Operator.finish(edit self) {
   is_whole = with Screen = edit @backlog { screen.catch_up() }
+  @release_keyboard()
 
   // A signal has cut the screen's text short, perhaps in the middle of a line.
   if not is_whole and Terminal.is_terminal(:output) { Console.print("") }
@@ -157,6 +177,7 @@ pub fn Operator.ask(
       return @ask_in_editor(question, complete, suggestions)
     } catch terminal.NoTerminal(_) {
       @has_editor = false
+      @release_keyboard()
     }
   }
 
