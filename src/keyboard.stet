@@ -39,5 +39,11 @@ pub Watch is ScreenIo {
     drawn
   }
 
-  forward size, palette, is_full_screen, hold, release, write, wait_for_resize, suspend
+  fn suspend(self) -> ScreenIo.suspend {
+    screen.stop_marking_pastes()
+    if not screen.catch_up() { return :canceled }
+    ScreenIo.suspend()
+  }
+
+  forward size, palette, is_full_screen, hold, release, write, wait_for_resize
 }

@@ -85,7 +85,11 @@ pub fn Operator.report(edit self, problem: LogLine) {
 
 // Ends the conversation, so that the summary can be printed.
 pub fn Operator.finish(edit self) {
-  is_whole = with Screen = edit @backlog { screen.catch_up() }
+  is_whole = with Screen = edit @backlog {
+    if @has_editor { screen.stop_marking_pastes() }
+    screen.catch_up()
+  }
+
   @release_keyboard()
 
   // A signal has cut the screen's text short, perhaps in the middle of a line.

@@ -66,19 +66,32 @@ pub fn catch_up() -> Bool {
   true
 }
 
+// The prompt library sends this after each question. A paste that came before the next one would
+// then pass for keys, and its line breaks for Enter. So it's held back until the terminal is left.
+const unmark_pastes = "\u{1b}[?2004l"
+
+pub fn stop_marking_pastes() {
+  // The library draws on standard error if it can.
+  if Terminal.is_terminal(:error) {
+    Screen.write_error(unmark_pastes)
+  } else {
+    Screen.write_output(unmark_pastes)
+  }
+}
+
 // These two bring what the prompt library draws to the Screen.
 pub data DrawnErrors {}
 pub data DrawnOutput {}
 
 pub DrawnErrors is Stderr {
   fn write(self, bytes: [u8]) -> Stderr.write {
-    Screen.write_error(bytes)
+    Screen.write_error(bytes.replace(unmark_pastes, ""))
     :done
   }
 }
 
 pub DrawnOutput is Stdout {
-  fn write(self, bytes: [u8]) { Screen.write_output(bytes) }
+  fn write(self, bytes: [u8]) { Screen.write_output(bytes.replace(unmark_pastes, "")) }
 
   fn write_unbuffered(self, bytes: [u8], _more_ms: Int) -> Stdout.write_unbuffered {
     @write(bytes)
