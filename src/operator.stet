@@ -1,16 +1,13 @@
 // Talks with the operator: with a line editor at a terminal, and otherwise by plain lines.
 import io
-import screen_io { ScreenIo }
 import system
 import terminal
-import unix { InputMode, Stderr, Stream }
+import unix { InputMode, Stream }
 import extra/prompt { LineResult }
 import extra/term_ui { Completions }
-import ./keyboard { Hangup, HangupFlag, Watch }
-import ./screen { Backlog, DrawnErrors, DrawnOutput, Screen }
-
-// Nobody reads a question and answers it this quickly.
-const reaction_time = 100ms
+import ./editor { is_stray_enter }
+import ./keyboard { Hangup, HangupFlag }
+import ./screen { Backlog, Screen }
 
 pub type Operator {
   input: io.Reader,
@@ -116,11 +113,6 @@ pub fn Operator.reject_line(edit self, explanation: Str) {
   @note_mistake("line {@plain_lines_read}: {explanation}")
 }
 
-// A blank line takes a question's default, so it doesn't count until the question could be read.
-fn is_stray_enter(line: [u8], asked_at: MonotonicTime) -> Bool {
-  line.trim().is_empty() and Clock.monotonic() - asked_at < reaction_time
-}
-
 // Reads a line that the operator ended with Enter. Returns none at the end of input, and drops
 // anything that was half typed by then.
 fn Operator.read_entered_line(edit self) -> List<u8>? {
@@ -142,31 +134,6 @@ fn Operator.ask_plainly(edit self, question: Str) -> Text? {
   line.utf8_lossy()
 }
 
-fn Operator.ask_in_editor(
-  edit self,
-  question: Str,
-  complete: fn(Str) -> Completions,
-  suggestions: [Text],
-) -> LineResult {
-  var editor = prompt.Input.new("{question} ", suggestions)
-  editor.show_suggestions = true
-
-  // This drops an early Enter without asking again, but only if no other key came before it.
-  editor.drops_stray_enter = true
-  asked_at = Clock.monotonic()
-  with Screen = edit @backlog,
-      Stdout = DrawnOutput {},
-      Stderr = DrawnErrors {},
-      Hangup = edit @hangup {
-    terminal.prompt(prompt_io => with ScreenIo = prompt_io, ScreenIo = Watch {} {
-      loop {
-        answer = editor.read(complete)
-        if not (answer is :text(line) and is_stray_enter(line, asked_at)) { return answer }
-      }
-    })
-  }
-}
-
 // The editor shows the rest of the last of `suggestions` that starts with what has been typed.
 pub fn Operator.ask(
   edit self,
@@ -178,7 +145,9 @@ pub fn Operator.ask(
 
   if @has_editor {
     {
-      return @ask_in_editor(question, complete, suggestions)
+      with Screen = edit @backlog, Hangup = edit @hangup {
+        return editor.ask(question, complete, suggestions)
+      }
     } catch terminal.NoTerminal(_) {
       @has_editor = false
       @release_keyboard()
@@ -218,14 +187,7 @@ pub fn Operator.confirm(edit self, question: Str) -> Bool {
   claim before prompt.confirm(_, default) { default == false }
 
   if @has_editor {
-    with Screen = edit @backlog,
-        Stdout = DrawnOutput {},
-        Stderr = DrawnErrors {},
-        Hangup = edit @hangup {
-      return terminal.prompt(prompt_io => with ScreenIo = prompt_io, ScreenIo = Watch {} {
-        prompt.confirm(question, false) catch screen_io.Interrupted(_) { false }
-      })
-    }
+    with Screen = edit @backlog, Hangup = edit @hangup { return editor.confirm(question) }
   }
 
   loop {
