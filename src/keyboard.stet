@@ -1,5 +1,6 @@
 // The keys on their way to the line editor.
 import screen_io { ScreenIo }
+import tasks
 import ./screen
 
 // Ctrl-R and Ctrl-S would start a search of the suggestions, which swallows what's typed next.
@@ -17,6 +18,16 @@ pub fn HangupFlag.new() -> HangupFlag { HangupFlag {} }
 
 pub HangupFlag is Hangup {
   fn note(edit self) { @is_set = true }
+}
+
+// With no shell to go back to, Ctrl-Z doesn't stop the console. The library then waits a second in
+// the terminal's usual mode, where a Ctrl-C would end the shift.
+fn take_keys_back() {
+  // A real stop uses up the first sleep, and the library returns during the second.
+  if tasks.sleep(10ms) is :woke and tasks.sleep(10ms) is :woke {
+    _ = Terminal.set_input_mode(:raw)
+    _ = tasks.sleep(forever)
+  }
 }
 
 // Goes between the prompt library and the terminal.
@@ -42,7 +53,7 @@ pub Watch is ScreenIo {
   fn suspend(self) -> ScreenIo.suspend {
     screen.stop_marking_pastes()
     if not screen.catch_up() { return :canceled }
-    ScreenIo.suspend()
+    tasks.cancel_when(() => ScreenIo.suspend(), take_keys_back)
   }
 
   forward size, palette, is_full_screen, hold, release, write, wait_for_resize

@@ -111,6 +111,20 @@ def check_key_after_ctrl_z(key):
         console.expect_ending(0, 1, ml(2200, 1500, 550))
 
 
+def check_suspension(resumption, keys, exit_code):
+    with Console(script=f"set -m; {{}}; echo suspended; read line; {resumption}") as console:
+        console.press("", "body>")
+        console.accept("red van")
+        console.press(CTRL_Z, "suspended")
+        assert not is_marking_pastes(console)
+        time.sleep(0.2)
+        console.press("\r")
+        if keys:
+            console.press("", "body>")
+            console.press(keys)
+        console.expect_ending(exit_code, 1, ml(2200, 1500, 550))
+
+
 def check_terminal_is_given_back(redirection):
     console = Console(redirection=redirection)
     modes = termios.tcgetattr(console.theirs)
@@ -134,5 +148,7 @@ run_all(
     + [(check_same_meaning, [PASTE, BACKSPACE], redirection) for redirection in REDIRECTIONS]
     + [(check_drummed_key, key) for key in [CTRL_C, CTRL_BACKSLASH]]
     + [(check_key_after_ctrl_z, key) for key in [CTRL_C, CTRL_BACKSLASH]]
+    + [(check_suspension, "fg", f"help\r{CTRL_C}end\r", 0)]
+    + [(check_suspension, "kill %1; bg; wait %1", "", 143)]
     + [(check_terminal_is_given_back, redirection) for redirection in REDIRECTIONS]
 )

@@ -43,21 +43,21 @@ def wait_until(is_done, describe):
 class Console:
     """The console in a folder of its own. Its screen is read at `speed`, which may be changed."""
 
-    def __init__(self, term="xterm", plant=None, redirection="> shift.log", speed=FAST):
+    def __init__(
+        self, term="xterm", plant=None, redirection="> shift.log", speed=FAST, script="exec {}"
+    ):
         self.folder = tempfile.TemporaryDirectory(dir=".")
         self.path = pathlib.Path(self.folder.name)
         self.terminal, self.theirs = pty.openpty()
-        self.term, self.redirection, self.speed = term, redirection, speed
+        self.term, self.speed = term, speed
         self.shown, self.seen, self.is_open = "", 0, True
-        self.options = "--plant plant.txt" if plant else ""
+        options = "--plant plant.txt" if plant else ""
+        self.script = script.format(f'"$PROGRAM" {options} {redirection}')
         (self.path / "plant.txt").write_text(plant or "")
 
     def __enter__(self):
         # A new session takes the first terminal that it opens as its own.
-        command = (
-            f"exec <> {os.ttyname(self.theirs)} >&0 2>&0; "
-            f'exec "$PROGRAM" {self.options} {self.redirection}'
-        )
+        command = f"exec <> {os.ttyname(self.theirs)} >&0 2>&0; {self.script}"
         self.process = subprocess.Popen(
             ["sh", "-c", command],
             cwd=self.path,
