@@ -71,10 +71,10 @@ pub fn catch_up() -> Bool {
 const unmark_pastes = "\u{1b}[?2004l"
 
 pub fn stop_marking_pastes() {
-  // The library draws on standard error if it can.
+  // The library draws on standard error if it can. After a hangup, neither may be a terminal.
   if Terminal.is_terminal(:error) {
     Screen.write_error(unmark_pastes)
-  } else {
+  } else if Terminal.is_terminal(:output) {
     Screen.write_output(unmark_pastes)
   }
 }
