@@ -79,5 +79,6 @@ None.
   alphabetical. It puts a space after `lost`, and then offers models only if a color begins that way.
 - In the line editor, Ctrl-R, Ctrl-S and Ctrl-\ do nothing. A key that's pressed while the console is
   printing waits for the next prompt, so Ctrl-C doesn't cut `help` short, and Ctrl-S doesn't pause it.
+- While the line editor's screen is behind, keys that are typed after `end` may not reach the shell.
 - Up and Down go through all the colors and models, then their other spellings, and not through
   earlier lines.

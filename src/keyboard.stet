@@ -1,23 +1,88 @@
 // The keys on their way to the line editor.
 import screen_io { ScreenIo }
 import tasks
-import ./screen
+import ./screen { Screen }
 
 // Ctrl-R and Ctrl-S would start a search of the suggestions, which swallows what's typed next.
 const search_keys = ascii_set("\u{12}\u{13}")
 
-// The prompt library reports a terminal that has gone away just like a Ctrl-D.
-// A provider that waits can't keep any state, so Watch passes what it sees to this port.
-pub port Hangup {
-  note()
+// The editor tells Esc from the start of a longer key by the pause after it. This one is plenty.
+const escape_pause = 100ms
+const escape: u8 = 0x1b
+
+type Stroke = key(u8) | pause(Duration)
+
+// A provider that waits can't keep any state, so Watch keeps its own behind this port.
+pub port Keys {
+  // The prompt library reports a terminal that has gone away just like a Ctrl-D.
+  note_hangup()
+
+  // These keep what's typed while the screen is behind, until the editor is ready for it.
+  save(typed: [u8])
+  next_saved() -> Stroke?
+  drop_saved()
 }
 
-pub shared type HangupFlag { pub readonly is_set: Bool = false }
+// A none is the end of some bytes that had an Esc among them.
+data Saved { byte: u8?, typed_at: MonotonicTime }
 
-pub fn HangupFlag.new() -> HangupFlag { HangupFlag {} }
+pub shared type Keyboard { pub readonly is_gone: Bool = false, saved: Deque<Saved> = Deque() }
 
-pub HangupFlag is Hangup {
-  fn note(edit self) { @is_set = true }
+pub fn Keyboard.new() -> Keyboard { Keyboard {} }
+
+pub Keyboard is Keys {
+  fn note_hangup(edit self) { @is_gone = true }
+
+  fn save(edit self, typed: [u8]) {
+    typed_at = Clock.monotonic()
+    for byte in typed { @saved.push_back(Saved { byte, typed_at }) }
+    if typed.has(escape) { @saved.push_back(Saved { byte: none, typed_at }) }
+  }
+
+  fn next_saved(edit self) -> Stroke? {
+    Saved { byte, typed_at } = try @saved.pop_front()
+    if byte is some(key) { return :key(key) }
+
+    next_at = @saved.first()?.typed_at else Clock.monotonic()
+    :pause(min(next_at - typed_at, escape_pause))
+  }
+
+  fn drop_saved(edit self) { @saved = Deque() }
+}
+
+fn save_keys() {
+  loop {
+    match Stdin.read(4096) {
+      :ok(typed) => Keys.save(typed)
+      :timed_out | :canceled => return
+
+      // The editor's own read will find that out. To return would cancel the wait for the screen.
+      :closed | :failed(_) | :malformed => {
+        _ = tasks.sleep(forever)
+        return
+      }
+    }
+  }
+}
+
+// Waits for the screen, and meanwhile notes when each key is typed.
+pub fn wait_for_screen() {
+  if Screen.send() is none { return }
+
+  // After a signal, nothing more is to be answered.
+  if not tasks.cancel_when(screen.catch_up, save_keys) { Keys.drop_saved() }
+}
+
+// Reads what was saved, and after that, the terminal.
+fn read_in_order(max_bytes: Size) -> ScreenIo.read {
+  while Keys.next_saved() is some(stroke) {
+    match stroke {
+      :key(byte) => return :bytes([byte])
+      :pause(length) => if tasks.sleep(length) is not :woke { return :canceled }
+    }
+  }
+
+  ScreenIo.read(max_bytes)
 }
 
 // With no shell to go back to, Ctrl-Z doesn't stop the console. The library then waits a second in
@@ -36,8 +101,8 @@ pub data Watch {}
 pub Watch is ScreenIo {
   fn read(self, max_bytes: Size) -> ScreenIo.read {
     loop {
-      input = ScreenIo.read(max_bytes)
-      if input is :closed { Hangup.note() }
+      input = read_in_order(max_bytes)
+      if input is :closed { Keys.note_hangup() }
       :bytes(typed) = input else return input
       keys = typed.filter(key => not search_keys.has(key))
       if not keys.is_empty() { return :bytes(keys) }
@@ -46,7 +111,7 @@ pub Watch is ScreenIo {
 
   fn draw(self, text: Str) -> ScreenIo.draw {
     drawn = ScreenIo.draw(text)
-    _ = screen.catch_up()
+    wait_for_screen()
     drawn
   }
 

@@ -6,7 +6,7 @@ import unix { InputMode, Stream }
 import extra/prompt { LineResult }
 import extra/term_ui { Completions }
 import ./editor { is_stray_enter }
-import ./keyboard { Hangup, HangupFlag }
+import ./keyboard { Keyboard, Keys }
 import ./screen { Backlog, Screen }
 
 pub type Operator {
@@ -15,7 +15,7 @@ pub type Operator {
   pub readonly has_editor: Bool,
   usual_mode: InputMode? = none,  // It's set while the console holds the keyboard.
   backlog: Backlog,
-  hangup: HangupFlag = HangupFlag.new(),
+  keyboard: Keyboard = Keyboard.new(),
   is_redirected: Bool,  // The operator is at a terminal, but standard output goes elsewhere.
   plain_lines_read: Int = 0,
   pub readonly has_piped_mistake: Bool = false,
@@ -65,9 +65,9 @@ pub fn Operator.tell(edit self, text: Str) {
   if not @is_at_terminal { return Console.print(text) }
 
   line = @as_line(text, if @is_redirected { :error } else { :output })
-  with Screen = edit @backlog {
+  with Screen = edit @backlog, Keys = edit @keyboard {
     if @is_redirected { Screen.write_error(line) } else { Screen.write_output(line) }
-    _ = screen.catch_up()
+    if @has_editor { keyboard.wait_for_screen() } else { _ = screen.catch_up() }
   }
 }
 
@@ -145,7 +145,7 @@ pub fn Operator.ask(
 
   if @has_editor {
     {
-      with Screen = edit @backlog, Hangup = edit @hangup {
+      with Screen = edit @backlog, Keys = edit @keyboard {
         return editor.ask(question, complete, suggestions)
       }
     } catch terminal.NoTerminal(_) {
@@ -158,7 +158,7 @@ pub fn Operator.ask(
 }
 
 // After an answer of :eof, returns true if that was only a key, so that more can be asked.
-pub fn Operator.is_still_there(self) -> Bool { @has_editor and not @hangup.is_set }
+pub fn Operator.is_still_there(self) -> Bool { @has_editor and not @keyboard.is_gone }
 
 // True if the operator has said yes, in the line editor or as the latest plain line.
 spec fn said_yes() -> Bool {
@@ -187,7 +187,7 @@ pub fn Operator.confirm(edit self, question: Str) -> Bool {
   claim before prompt.confirm(_, default) { default == false }
 
   if @has_editor {
-    with Screen = edit @backlog, Hangup = edit @hangup { return editor.confirm(question) }
+    with Screen = edit @backlog, Keys = edit @keyboard { return editor.confirm(question) }
   }
 
   loop {
