@@ -91,6 +91,9 @@ class Console:
         """Makes the terminal take no more output, in whatever mode it is."""
         termios.tcflow(self.theirs, termios.TCOOFF)
 
+    def resume(self):
+        termios.tcflow(self.theirs, termios.TCOON)
+
     def press(self, keys, *replies):
         """Types the keys, and waits for each reply in turn, after the last one that was seen."""
         os.write(self.terminal, keys.encode())

@@ -1,0 +1,62 @@
+#!/usr/bin/env python3
+# Presses Enter before and after the terminal has taken the advice and its question.
+import time
+
+from slow_terminal import CTRL_Q, CTRL_S, UNREAD, Console, ml, run_all
+
+
+def expect_van_waiting(console):
+    """Expects the van's question to appear, and the van to be painted only by a later Enter."""
+    console.press("", "[extend]>")
+    time.sleep(1)
+    assert "Painted the red van" not in console.shown, "the van was painted"
+    console.press("\r", "Painted the red van", ml(4800, 4600, 1650))
+
+
+def check_paused_screen():
+    with Console("dumb") as console:
+        console.press("", "body>")
+        console.accept("red sedan")
+        console.press(f"{CTRL_S}red van\r")
+        time.sleep(0.5)
+        console.press("\r")
+        console.press(CTRL_Q, "Advice for the red van")
+        expect_van_waiting(console)
+
+
+def check_stalled_question(keys=""):
+    """Stalls the screen in the moment between the advice and its question."""
+    for _ in range(10):
+        with Console() as console:
+            console.press("", "body>")
+            console.accept("red sedan")
+            console.press("red van\r", "Advice for the red van")
+            console.stall()
+            time.sleep(0.5)
+            if "[extend]>" in console.shown:
+                continue  # The stall came too late.
+
+            console.press(f"{keys}\r")
+            time.sleep(0.5)
+            console.resume()
+            return expect_van_waiting(console)
+    raise AssertionError("the screen was never stalled in time")
+
+
+def check_taken_but_not_drawn(term):
+    """This is the rule's limit: the console can't tell that nobody has seen the advice."""
+    with Console(term) as console:
+        console.press("", "body>")
+        console.accept("red sedan")
+        console.speed = UNREAD
+        console.press("red van\r")
+        time.sleep(1)
+        console.press("\rend\r")
+        console.expect_ending(0, 2, ml(3200, 2400, 850))
+
+
+TERMS = ["xterm", "dumb"]
+run_all(
+    [(check_paused_screen,), (check_stalled_question,)]
+    + [(check_taken_but_not_drawn, term) for term in TERMS]
+)
