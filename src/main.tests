@@ -349,6 +349,28 @@ test "no keys accept advice that can't have been read, and a later Enter does" (
   })
 }
 
+test "Enter counts only from a tenth of a second after the question is on the screen" (
+  idle_keys: [IdleKey; 2],
+  pause: UnseenMs,
+) with scenarios {
+  sim.set_max_delay(0ms)
+  setting = each("", "TERM=dumb")
+  is_early = each(true, false)
+  with_console(() => {
+    started = start_command(setting, has_terminal: true)
+    started.type_text("blue suv\r")
+    while not started.terminal_output().contains("[new]>") { wait(1ms) }
+    wait(Duration.from_ms(if is_early { pause } else { 110 + pause }))
+    if is_early {
+      for key in idle_keys { started.type_text(key.keys) }
+    }
+
+    started.type_text("\r")
+    wait(1s)
+    expect started.stdout().count("Painted") == if is_early { 0 } else { 1 }
+  })
+}
+
 test "a terminal that can't edit lines ignores an early Enter too" with scenarios {
   with_console(() => {
     started = start_command("TERM=dumb", has_terminal: true)

@@ -2,7 +2,7 @@
 # Presses Enter before and after the terminal has taken the advice and its question.
 import time
 
-from slow_terminal import CTRL_Q, CTRL_S, UNREAD, Console, ml, run_all
+from slow_terminal import CTRL_Q, CTRL_S, CTRL_U, SLOW, UNREAD, Console, ml, run_all
 
 
 def expect_van_waiting(console):
@@ -24,7 +24,33 @@ def check_paused_screen():
         expect_van_waiting(console)
 
 
-def check_stalled_question(keys=""):
+def check_stalled_advice(term, keys):
+    with Console(term) as console:
+        console.press("", "body>")
+        console.accept("red sedan")
+        console.stall()
+        console.press("red van\r")
+        time.sleep(0.5)
+        console.press(f"{keys}\r")
+        time.sleep(0.5)
+        console.resume()
+        expect_van_waiting(console)
+
+
+def check_early_enter_behind_slow_keys():
+    """The editor takes far more than a tenth of a second to draw its way to this Enter."""
+    with Console(speed=SLOW) as console:
+        console.press("", "body>")
+        console.accept("red sedan")
+        console.stall()
+        console.press("red van\r" + "x\x7f" * 1000 + "\r")
+        time.sleep(0.5)
+        console.resume()
+        console.press("cancel\rend\r")
+        console.expect_ending(0, 1, ml(1300, 1100, 400))
+
+
+def check_stalled_question(keys):
     """Stalls the screen in the moment between the advice and its question."""
     for _ in range(10):
         with Console() as console:
@@ -56,7 +82,10 @@ def check_taken_but_not_drawn(term):
 
 
 TERMS = ["xterm", "dumb"]
+IDLE_KEYS = ["", " ", "\r", "x\x7f", f"x{CTRL_U}"]
 run_all(
-    [(check_paused_screen,), (check_stalled_question,)]
+    [(check_paused_screen,), (check_early_enter_behind_slow_keys,)]
+    + [(check_stalled_advice, term, keys) for term in TERMS for keys in IDLE_KEYS]
+    + [(check_stalled_question, keys) for keys in IDLE_KEYS]
     + [(check_taken_but_not_drawn, term) for term in TERMS]
 )
