@@ -13,7 +13,8 @@ None.
    when the body has the block's color and fits.
 7. The advice is never overridden unless the operator was asked, and said yes.
 8. A body that the operator accepts is painted exactly once. Any other leaves the shift as it was.
-9. An operator at a terminal never accepts advice that wasn't put on their screen.
+9. At a terminal, a blank Enter counts only from about a tenth of a second after the terminal has taken
+   the advice and its question, even if it hasn't drawn them yet.
 10. A piped run that exits with 0 understood every line that it read, painted every body that
     wasn't canceled, and took every loss.
 11. In the line editor, the keyboard ends a shift only by `end`, or by a yes to `End the shift?`.
@@ -66,8 +67,7 @@ None.
 - A line that isn't understood is explained and asked for again. At a terminal, it doesn't affect
   the exit code.
 - Declining an override leaves the body waiting for another choice.
-- At a terminal, an Enter that's pressed before the advice is shown, or within about a tenth of a
-  second of it, doesn't accept it. A choice that's named may be typed ahead.
+- An Enter that's too early leaves the body waiting. A choice that's named may be typed ahead.
 - A terminal that can't edit lines (`TERM=dumb`) gets plain ones. There Ctrl-C is a SIGINT and Ctrl-D
   is the end of input, so either ends the shift at any prompt.
 - An output that goes to any terminal counts as the operator's screen. The console doesn't check

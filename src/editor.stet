@@ -5,15 +5,15 @@ import terminal
 import unix { Stderr }
 import extra/prompt { LineResult }
 import extra/term_ui { Completions }
-import ./keyboard { Watch }
+import ./keyboard { Keys, Watch }
 import ./screen { DrawnErrors, DrawnOutput }
 
 // Nobody reads a question and answers it this quickly.
 const reaction_time = 100ms
 
 // A blank line takes a question's default, so it doesn't count until the question could be read.
-pub fn is_stray_enter(line: [u8], asked_at: MonotonicTime) -> Bool {
-  line.trim().is_empty() and Clock.monotonic() - asked_at < reaction_time
+pub fn is_stray_enter(line: [u8], time_to_answer: Duration) -> Bool {
+  line.trim().is_empty() and time_to_answer < reaction_time
 }
 
 pub fn ask(question: Str, complete: fn(Str) -> Completions, suggestions: [Text]) -> LineResult {
@@ -22,12 +22,14 @@ pub fn ask(question: Str, complete: fn(Str) -> Completions, suggestions: [Text])
 
   // This drops an early Enter without asking again, but only if no other key came before it.
   input.drops_stray_enter = true
-  asked_at = Clock.monotonic()
+  Keys.begin_question()
   with Stdout = DrawnOutput {}, Stderr = DrawnErrors {} {
     terminal.prompt(io => with ScreenIo = io, ScreenIo = Watch {} {
       loop {
         answer = input.read(complete)
-        if not (answer is :text(line) and is_stray_enter(line, asked_at)) { return answer }
+        if not (answer is :text(line) and is_stray_enter(line, Keys.time_to_answer())) {
+          return answer
+        }
       }
     })
   }

@@ -21,12 +21,23 @@ pub port Keys {
   save(typed: [u8])
   next_saved() -> Stroke?
   drop_saved()
+
+  // These time an answer, from when the terminal took its question to when its last key was typed.
+  begin_question()
+  note_drawn()
+  note_typed()
+  time_to_answer() -> Duration
 }
 
 // A none is the end of some bytes that had an Esc among them.
 data Saved { byte: u8?, typed_at: MonotonicTime }
 
-pub shared type Keyboard { pub readonly is_gone: Bool = false, saved: Deque<Saved> = Deque() }
+pub shared type Keyboard {
+  pub readonly is_gone: Bool = false,
+  saved: Deque<Saved> = Deque(),
+  question_taken_at: MonotonicTime? = none,
+  last_key_at: MonotonicTime? = none,
+}
 
 pub fn Keyboard.new() -> Keyboard { Keyboard {} }
 
@@ -41,13 +52,30 @@ pub Keyboard is Keys {
 
   fn next_saved(edit self) -> Stroke? {
     Saved { byte, typed_at } = try @saved.pop_front()
-    if byte is some(key) { return :key(key) }
+    if byte is some(key) {
+      @last_key_at = typed_at
+      return :key(key)
+    }
 
     next_at = @saved.first()?.typed_at else Clock.monotonic()
     :pause(min(next_at - typed_at, escape_pause))
   }
 
   fn drop_saved(edit self) { @saved = Deque() }
+
+  fn begin_question(edit self) { @question_taken_at = none }
+
+  fn note_drawn(edit self) {
+    @question_taken_at = @question_taken_at else Clock.monotonic()
+  }
+
+  fn note_typed(edit self) { @last_key_at = Clock.monotonic() }
+
+  // An answer that came before its question took no time.
+  fn time_to_answer(self) -> Duration {
+    (some(asked_at), some(answered_at)) = (@question_taken_at, @last_key_at) else return 0s
+    max(answered_at - asked_at, 0s)
+  }
 }
 
 fn save_keys() {
@@ -82,7 +110,9 @@ fn read_in_order(max_bytes: Size) -> ScreenIo.read {
     }
   }
 
-  ScreenIo.read(max_bytes)
+  input = ScreenIo.read(max_bytes)
+  Keys.note_typed()
+  input
 }
 
 // With no shell to go back to, Ctrl-Z doesn't stop the console. The library then waits a second in
@@ -112,6 +142,7 @@ pub Watch is ScreenIo {
   fn draw(self, text: Str) -> ScreenIo.draw {
     drawn = ScreenIo.draw(text)
     wait_for_screen()
+    Keys.note_drawn()
     drawn
   }
 

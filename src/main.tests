@@ -218,6 +218,12 @@ fn press(console: HostProcess, keys: Str, expected: Str) {
   expect screen(console).trim_end().last_bytes(expected.size) == expected
 }
 
+// Takes the advice, after leaving time to read it.
+fn accept(console: HostProcess, expected: Str) {
+  wait(150ms)
+  press(console, "\r", expected)
+}
+
 const ctrl_c = "\u{3}"
 const ctrl_d = "\u{4}"
 const right_arrow = "\u{1b}[C"
@@ -228,7 +234,7 @@ fn start_with_red_van() -> HostProcess {
   started = start_command("", has_terminal: true)
   press(started, "", "body>")
   press(started, "red van\r", "[new]>")
-  press(started, "\r", "hardener 1950 mL.\nbody>")
+  accept(started, "hardener 1950 mL.\nbody>")
   started
 }
 
@@ -238,10 +244,10 @@ test "colors and models complete as they're typed, and by Tab" with scenarios {
     press(started, "w", "body> white coupe")
     press(started, "\tp", "body> white pickup")
     press(started, "{right_arrow}\r", "[new]>")
-    press(started, "\r", "hardener 1900 mL.\nbody>")
+    accept(started, "hardener 1900 mL.\nbody>")
     press(started, "wh\tv\t\r", "[extend]>")
     expect screen(started).contains("body> white van\nAdvice for the white van")
-    press(started, "\r", "hardener 1450 mL.\nbody>")
+    accept(started, "hardener 1450 mL.\nbody>")
     press(started, ctrl_d, end_question)
     started.type_text("y\r")
     expect started.wait_for_exit(1s) == 0

@@ -122,7 +122,7 @@ fn Operator.read_entered_line(edit self) -> List<u8>? {
     line = try @input.read_line()
     has_line_break = @input.position() - start > line.size
     if not has_line_break { return none }
-    if not is_stray_enter(line, asked_at) { return line }
+    if not is_stray_enter(line, Clock.monotonic() - asked_at) { return line }
   }
 }
 
