@@ -30,18 +30,29 @@ pub fn Backlog.new() -> Backlog {
   }
 }
 
-fn Backlog.add(edit self, to: ConnId, bytes: [u8]) {
-  @unsent.push_back(Piece { to, bytes })
+// If a terminal can't be opened afresh, as after su, a write blocks unless it fits at once. Any
+// room at all holds a short piece, so long as no line break has to be translated in the middle of
+// it.
+fn short_pieces(bytes: [u8]) -> List<[u8]> {
+  bytes.chunks_by(byte => byte == '\n').flat_map(run => run.chunks(256).list())
+}
+
+fn Backlog.add(edit self, to: ConnId, pieces: [[u8]]) {
+  for bytes in pieces { @unsent.push_back(Piece { to, bytes }) }
   _ = @send()
 }
 
 pub Backlog is Screen {
   fn write_output(edit self, bytes: [u8]) {
-    if @output is some(to) { @add(to, bytes) } else { Stdout.write(bytes) }
+    if @output is some(to) { @add(to, short_pieces(bytes)) } else { Stdout.write(bytes) }
   }
 
   fn write_error(edit self, bytes: [u8]) {
-    if @errors is some(to) { @add(to, bytes) } else { _ = Stderr.write(bytes) }
+    if @errors is some(to) {
+      @add(to, if Terminal.is_terminal(:error) { short_pieces(bytes) } else { [bytes] })
+    } else {
+      _ = Stderr.write(bytes)
+    }
   }
 
   fn send(edit self) -> ConnId? {
