@@ -68,6 +68,7 @@ None.
   the exit code.
 - Declining an override leaves the body waiting for another choice.
 - An Enter that's too early leaves the body waiting. A choice that's named may be typed ahead.
+- In the line editor, a SIGQUIT from another program ends the shift as SIGTERM does.
 - A terminal that can't edit lines (`TERM=dumb`) gets plain ones. There Ctrl-C is a SIGINT and Ctrl-D
   is the end of input, so either ends the shift at any prompt.
 - An output that goes to any terminal counts as the operator's screen. The console doesn't check
@@ -79,6 +80,8 @@ None.
   alphabetical. It puts a space after `lost`, and then offers models only if a color begins that way.
 - In the line editor, Ctrl-R, Ctrl-S and Ctrl-\ do nothing. A key that's pressed while the console is
   printing waits for the next prompt, so Ctrl-C doesn't cut `help` short, and Ctrl-S doesn't pause it.
+- The line editor has the keyboard from the first line that's printed until just before the summary.
+  It lets go at Ctrl-Z, for about 20 ms if there's no shell to go back to. A Ctrl-C then is a SIGINT.
 - While the line editor's screen is behind, keys that are typed after `end` may not reach the shell.
 - Up and Down go through all the colors and models, then their other spellings, and not through
   earlier lines.
