@@ -4,29 +4,26 @@
 None.
 
 ## Rules that must always hold
-1. A block is extended only if every component that the body needs is still in the canister.
-2. No component of the canister's remaining paint ever goes below zero.
-3. A color change always refills the canister with the new color, less the purge.
+1. A block is extended only if the body has its color, and every component that the body needs is
+   still in the canister. Extending is advised exactly then, so no needless purge is ever advised.
+2. The canister's levels are a full canister less the open block's purge, its bodies' needs and its
+   losses. No component ever goes below zero.
+3. A color change always refills the canister with the new color, less the purge, so no body is
+   painted in another color than its own.
 4. The summary's paint used equals every painted body's own needs plus the purges really taken.
-5. No body is painted in another color than its own.
-6. The console never advises a purge that isn't needed: with any plant, extending is advised exactly
-   when the body has the block's color and fits.
+5. A plant that's accepted can paint each of its bodies in a new block, whatever came before.
+6. A body that the operator accepts is painted exactly once. Any other leaves the shift as it was.
 7. The advice is never overridden unless the operator was asked, and said yes.
-8. A body that the operator accepts is painted exactly once. Any other leaves the shift as it was.
+8. Each loss that's taken is counted exactly once in the summary's totals. One that's refused changes
+   nothing, and a loss of more than is left of any component is refused whole.
 9. At a terminal, a blank Enter counts only from about a tenth of a second after the terminal has taken
-   the advice and its question, even if it hasn't drawn them yet.
+   the advice and its question, even if it hasn't drawn them yet. Apart from that, what the operator
+   types means the same on a slow screen as on a fast one.
 10. A piped run that exits with 0 understood every line that it read, painted every body that
     wasn't canceled, and took every loss.
 11. In the line editor, the keyboard ends a shift only by `end`, or by a yes to `End the shift?`.
-12. A plant that's accepted can paint each of its bodies in a new block, whatever came before.
-13. The levels are a full canister less the block's purge, its bodies' needs and its losses.
-14. Each loss that's taken is counted exactly once in the summary's totals. One that's refused
-    changes nothing.
-15. In a shift with no `lost` entry, the advice, the levels and the summaries show no sign of losses.
-16. A loss of more than is left of any component is refused whole.
-17. A shift that SIGINT, SIGTERM or SIGHUP ends leaves its whole summary in the output's file, once,
+12. A shift that SIGINT, SIGTERM or SIGHUP ends leaves its whole summary in the output's file, once,
     whatever the screen is doing.
-18. What the operator types means the same on a slow screen as on a fast one, apart from an early Enter.
 
 ## Other rules
 - `--plant FILE` replaces all the built-in figures, which are the made-up ones in src/plant.stet.
