@@ -3,7 +3,6 @@ import exec { Exec }
 import sim
 import system { FakeStdout }
 import unix { FakeStderr, FakeTerminal, SignalKind, Stderr }
-import extra/tui
 import server/scenarios {
   CommandResult, HostProcess, becomes_true, run_command, start_command, wait, write_file,
 }
@@ -11,19 +10,13 @@ import ./fixtures { Color, Model, built_in, line_2_file }
 import ./operator { Operator }
 import ./plain_plant { PlainPlant }
 import ./plain_shift { Aside, Finish, Habit, PlainShift, Share }
-
-fn with_console(scene: fn()) { scenarios.run(main, autostart: false, scene) }
-
-fn as_lines(lines: [Text]) -> Text { lines.map(line => "{line}\n").join("") }
-
-fn run_piped(lines: [Text]) -> CommandResult { run_command("", input: as_lines(lines)) }
-
-// Returns all that the console prints when it's given these lines, which have that many mistakes.
-fn transcript(lines: [Text], mistakes: Int = 0) -> Text {
-  ran = run_piped(lines)
-  expect ran.stderr.lines().size == mistakes and ran.exit_code == min(mistakes, 1)
-  ran.stdout
+import ./scenes/helpers {
+  Remark, Stage, accept, amounts_after, as_lines, ctrl_c, ctrl_d, ctrl_r, ctrl_s, end_question,
+  enter_lines, expect_one_van, expect_one_van_logged, expect_totals, one_sedan_summary,
+  one_van_summary, press, right_arrow, run_piped, screen, start_with_red_van, transcript,
 }
+
+pub fn with_console(scene: fn()) { scenarios.run(main, autostart: false, scene) }
 
 test "a short shift" with scenarios {
   with_console(() => {
@@ -140,16 +133,10 @@ test "an unsafe override is refused, and not even asked about" with scenarios {
 }
 
 // Ends the shift, and expects the console to print and report just what the plain model did.
-fn check_against(take plain: PlainShift, finish: Finish, plant_text: Str? = none) {
+fn check_against(take plain: PlainShift, finish: Finish, plant_file: Str? = none) {
   plain.finish(finish)
   with_console(() => {
-    ran = if plant_text is some(file) {
-      run_on_plant(file, plain.typed)
-    } else {
-      run_piped(plain.typed)
-    }
-
-    expect ran == CommandResult {
+    expect run_piped(plain.typed, plant_file) == CommandResult {
       exit_code: if plain.errors.is_empty() { 0 } else { 1 },
       stdout: as_lines(plain.printed),
       stderr: as_lines(plain.errors),
@@ -203,39 +190,6 @@ test "a long shift with every pair of models matches the plain model" with scena
   }
 
   check_against(plain, :types_end)
-}
-
-fn screen(console: HostProcess, rows: Int = 24) -> Text {
-  var pane = tui.Pane.new(80, rows, 0)
-  _ = pane.push(console.terminal_output().bytes)
-  pane.frame(0).text()
-}
-
-// Types the keys, and waits for the screen to end with the text.
-fn press(console: HostProcess, keys: Str, expected: Str) {
-  console.type_text(keys)
-  _ = becomes_true(1s, () => screen(console).trim_end().ends_with(expected))
-  expect screen(console).trim_end().last_bytes(expected.size) == expected
-}
-
-// Takes the advice, after leaving time to read it.
-fn accept(console: HostProcess, expected: Str) {
-  wait(150ms)
-  press(console, "\r", expected)
-}
-
-const ctrl_c = "\u{3}"
-const ctrl_d = "\u{4}"
-const right_arrow = "\u{1b}[C"
-const end_question = "End the shift? [y/N]"
-
-// Starts the console at a terminal, and paints a red van.
-fn start_with_red_van() -> HostProcess {
-  started = start_command("", has_terminal: true)
-  press(started, "", "body>")
-  press(started, "red van\r", "[new]>")
-  accept(started, "hardener 1950 mL.\nbody>")
-  started
 }
 
 test "colors and models complete as they're typed, and by Tab" with scenarios {
@@ -399,40 +353,6 @@ test "a terminal that can't edit lines gets plain ones" with scenarios {
   })
 }
 
-// Where the conversation is when the shift is cut short, after one red van has been painted. In the
-// half-typed cases, an Enter would paint a second one.
-table Stage           | keys: Str         | prompt: Str {
-  between_bodies      | ""                | "body>"
-  at_the_choice       | "red van\n"       | "[extend]>"
-  choice_half_typed   | "red van\next"    | "[extend]>"
-  at_the_override     | "red van\nnew\n"  | "[y/N]"
-  override_half_typed | "red van\nnew\ny" | "[y/N]"
-}
-
-const one_van_summary = """
-  Shift summary
-  Block  Color  Bodies
-      1  red         1
-  Bodies: 1
-  Blocks: 1
-  Purges: 1
-  Paint used: base coat 2200 mL, clear coat 1500 mL, hardener 550 mL.
-  Of that, purged: base coat 300 mL, clear coat 200 mL, hardener 100 mL.
-
-  """
-
-fn expect_one_van(output: Str) {
-  expect output.ends_with(one_van_summary)
-  expect output.count("Painted") == 1 and output.count("Shift summary") == 1
-}
-
-// The same, at a terminal whose output is redirected.
-fn expect_one_van_logged(console: HostProcess) {
-  expect console.stdout() == one_van_summary
-  shown = console.terminal_output()
-  expect shown.count("Painted") == 1 and not shown.contains("Shift summary")
-}
-
 type Keyboard = line_editor | dumb_terminal | pipe
 
 test "at a signal, the summary is printed and a waiting body isn't painted" with scenarios {
@@ -545,26 +465,6 @@ test "if the input can't be read, the summary is printed and a waiting body isn'
     == [`canister: "standard input": the system reported an error`]
 }
 
-const one_sedan_summary = """
-  Shift summary
-  Block  Color  Bodies
-      1  red         1
-  Bodies: 1
-  Blocks: 1
-  Purges: 1
-  Paint used: base coat 1300 mL, clear coat 1100 mL, hardener 400 mL.
-  Of that, purged: base coat 300 mL, clear coat 200 mL, hardener 100 mL.
-
-  """
-
-// Types each line, and leaves time to read the reply.
-fn enter_lines(console: HostProcess, lines: [Str]) {
-  for line in lines {
-    console.type_text("{line}\r")
-    wait(1s)
-  }
-}
-
 test "with the output redirected, the advice stays on the screen" with scenarios {
   setting = each("", "TERM=dumb")
   with_console(() => {
@@ -577,20 +477,6 @@ test "with the output redirected, the advice stays on the screen" with scenarios
     expect shown.contains("Unknown model.") and shown.count("Shift summary") == 1
     expect started.stdout() == one_sedan_summary
   })
-}
-
-// In some order, these bring out each kind of thing that the console says.
-table Remark | keys: Str {
-  arrives    | "red van\r"
-  accepts    | "\r"
-  paints     | "red van\rnew\r"
-  extends    | "blue suv\rextend\r"
-  overrides  | "red van\rnew\rmaybe\r\u{15}"
-  says_yes   | "y\r"
-  cancels    | "cancel\r"
-  mistypes   | "red vna\r"
-  asks_help  | "help\r"
-  sums_up    | "summary\r"
 }
 
 type Ending = types_end | input_closes | terminated
@@ -779,34 +665,9 @@ test "a signal or a closed terminal ends the shift while that question waits" wi
   })
 }
 
-fn run_on_plant(file: Str, lines: [Text]) -> CommandResult {
-  write_file("line2.txt", file)
-  run_command("--plant line2.txt", input: as_lines(lines))
-}
-
-// Returns all that's printed for a shift that has no mistakes.
-fn plant_transcript(file: Str, lines: [Text]) -> Text {
-  ran = run_on_plant(file, lines)
-  expect ran.stderr == "" and ran.exit_code == 0
-  ran.stdout
-}
-
-// Returns the three amounts on each line that begins with the label.
-fn amounts_after(label: Str, output: Str) -> List<List<Int>> {
-  output.lines()
-    .filter(line => line.starts_with(label))
-    .map(line => line.words().filter_map(word => word.to_int()))
-}
-
-fn expect_totals(output: Str, bodies: Int, blocks: Int, used: List<Int>, purged: List<Int>) {
-  expect output.contains("Bodies: {bodies}\nBlocks: {blocks}\nPurges: {blocks}\n")
-  expect amounts_after("Paint used:", output) == [used]
-  expect amounts_after("Of that, purged:", output) == [purged]
-}
-
 test "a solid color takes its own needs, and its own purge when it runs short" with scenarios {
   with_console(() => {
-    output = plant_transcript(line_2_file, ["white van", "", "white van", "", "white van", ""])
+    output = transcript(["white van", "", "white van", "", "white van", ""], line_2_file)
     expect amounts_after("Canister:", output)
       == [[3300, 4800, 1400], [900, 4800, 900], [3550, 5000, 1500]]
     expect output.contains(
@@ -819,10 +680,13 @@ test "a solid color takes its own needs, and its own purge when it runs short" w
 test "a purge depends on the color that was painted last, and not on a canceled one"
     with scenarios {
   with_console(() => {
-    output = plant_transcript(line_2_file, [
-      "black sedan", "", "white sedan", "", "red sedan", "", "black van", "cancel", "white sedan",
-      "",
-    ])
+    output = transcript(
+      [
+        "black sedan", "", "white sedan", "", "red sedan", "", "black van", "cancel", "white sedan",
+        "",
+      ],
+      line_2_file,
+    )
     expect amounts_after("Canister:", output)
       == [[4700, 3900, 1600], [4100, 3800, 1600], [4700, 3900, 1600], [4400, 3900, 1600]]
     expect_totals(output, bodies: 4, blocks: 4, used: [6100, 4500, 1600], purged: [2100, 900, 400])
@@ -832,11 +696,11 @@ test "a purge depends on the color that was painted last, and not on a canceled 
 test "an override takes the purge that its question quotes" with scenarios {
   lines: List<Text> = ["white sedan", "", "white sedan", "new", "y"]
   with_console(() => {
-    own = plant_transcript(line_2_file, lines)
+    own = transcript(lines, line_2_file)
     expect own.contains("\nA new block purges base coat 50 mL, clear coat 0 mL, hardener 0 mL.\n")
     expect amounts_after("Canister:", own)[1] == [4950, 4100, 1700]
 
-    ordinary = plant_transcript(line_2_file.replace("change white white 50 0 0\n", ""), lines)
+    ordinary = transcript(lines, line_2_file.replace("change white white 50 0 0\n", ""))
     expect amounts_after("A new block purges", ordinary) == [[300, 200, 100]]
     expect amounts_after("Canister:", ordinary)[1] == [4700, 3900, 1600]
   })
@@ -845,13 +709,13 @@ test "an override takes the purge that its question quotes" with scenarios {
 test "bodies are understood by the plant's names" with scenarios {
   (typed, meant) = each(("RED v", "red van"), ("red- s", "red-pearl sedan"), ("04 v", "040 van"))
   with_console(() => {
-    expect plant_transcript(line_2_file + "color 040", [typed, ""]).contains("Painted the {meant} ")
+    expect transcript([typed, ""], line_2_file + "color 040").contains("Painted the {meant} ")
   })
 }
 
 test "complaints use the plant's names" with scenarios {
   with_console(() => {
-    ran = run_on_plant(line_2_file, ["re van", "blue van", "red suv"])
+    ran = run_piped(["re van", "blue van", "red suv"], line_2_file)
     expect ran.exit_code == 1
     expect ran.stderr == """
       canister: line 1: Which color: red-pearl or red?
@@ -859,7 +723,7 @@ test "complaints use the plant's names" with scenarios {
       canister: line 3: Unknown model. The models are sedan, van.
 
       """
-    expect run_on_plant(line_2_file.replace("color Red\n", ""), ["white"]).stdout
+    expect run_piped(["white"], line_2_file.replace("color Red\n", "")).stdout
       .contains("\nType a color and a model, such as white sedan, or type help.\n")
   })
 }
@@ -878,7 +742,7 @@ test "each bad line of a plant file is reported, and no shift is run" with scena
       "change black white 900 300 100",
       "model ute 1.5 1 1",
     ])
-    ran = run_on_plant(line_2_file + added, ["red van", ""])
+    ran = run_piped(["red van", ""], line_2_file + added)
     expect ran.stdout == "" and ran.exit_code == 2 and ran.stderr.lines().size == 6
     for index, line in ran.stderr.lines() {
       expect line.starts_with("canister: line2.txt: line {14 + index}: ")
@@ -889,7 +753,7 @@ test "each bad line of a plant file is reported, and no shift is run" with scena
 test "a plant file that's missing, or lacks a line, gets one reason" with scenarios {
   with_console(() => {
     expect run_command("--plant 'my line.txt'") == refused("my line.txt: no such file or folder")
-    expect run_on_plant(line_2_file.replace("purge 300 200 100\n", ""), [])
+    expect run_piped([], line_2_file.replace("purge 300 200 100\n", ""))
       == refused("line2.txt: there is no purge line.")
   })
 }
@@ -897,8 +761,8 @@ test "a plant file that's missing, or lacks a line, gets one reason" with scenar
 test "a plant file may have a million bytes, and no more" with scenarios {
   largest = (line_2_file + "#").pad_end(1_000_000)
   with_console(() => {
-    expect run_on_plant(largest, []).exit_code == 0
-    expect run_on_plant(largest + "\n", [])
+    expect run_piped([], largest).exit_code == 0
+    expect run_piped([], largest + "\n")
       == refused("line2.txt: a plant file has at most 1000000 bytes.")
   })
 }
@@ -906,9 +770,9 @@ test "a plant file may have a million bytes, and no more" with scenarios {
 test "a body may take all that the longest purge leaves, and no more" with scenarios {
   lines: List<Text> = ["black sedan", "", "white van", ""]
   with_console(() => {
-    output = plant_transcript(line_2_file.replace("white 900", "white 3600"), lines)
+    output = transcript(lines, line_2_file.replace("white 900", "white 3600"))
     expect amounts_after("Canister:", output)[1] == [0, 4700, 1400]
-    expect run_on_plant(line_2_file.replace("white 900", "white 3601"), lines) == refused(
+    expect run_piped(lines, line_2_file.replace("white 900", "white 3601")) == refused(
       "line2.txt: the white van needs 2400 mL of base coat after a purge of 3601 mL, "
         + "but a full canister holds 6000 mL."
     )
@@ -997,7 +861,7 @@ test "any plant is refused, or runs a shift, just as a plain model does" (
   generated = plain_plant_of(figures)
   if generated.is_unworkable() {
     with_console(() => {
-      ran = run_on_plant(generated.file(), ["red van", ""])
+      ran = run_piped(["red van", ""], generated.file())
       expect ran.exit_code == 2 and ran.stdout == "" and ran.stderr.count("a full canister") == 1
     })
 
@@ -1117,7 +981,7 @@ test "a plant may have a color named lost" with scenarios {
     "model van 1900 1300 450",
   ])
   with_console(() => {
-    output = plant_transcript(file, ["lost van", "", "lost 100 0 0", "lost v", ""])
+    output = transcript(["lost van", "", "lost 100 0 0", "lost v", ""], file)
     expect output.contains("Painted the lost van as body 2 of block 1.")
     expect amounts_after("Canister:", output)
       == [[3800, 3500, 1450], [3700, 3500, 1450], [1800, 2200, 1000]]
@@ -1161,9 +1025,6 @@ test "a refused loss isn't in the summary that a SIGINT leaves" with scenarios {
     expect started.stdout() == one_sedan_summary
   })
 }
-
-const ctrl_r = "\u{12}"
-const ctrl_s = "\u{13}"
 
 test "Ctrl-S and Ctrl-R don't throw away what's typed next" with scenarios {
   with_console(() => {
