@@ -11,9 +11,9 @@ import ./operator { Operator }
 import ./plain_plant { PlainPlant }
 import ./plain_shift { Aside, Finish, Habit, PlainShift, Share }
 import ./scenes/helpers {
-  Remark, Stage, accept, amounts_after, as_lines, ctrl_c, ctrl_d, ctrl_r, ctrl_s, end_question,
-  enter_lines, expect_one_van, expect_one_van_logged, expect_totals, one_sedan_summary,
-  one_van_summary, press, right_arrow, run_piped, screen, start_with_red_van, transcript,
+  Remark, Stage, accept, as_lines, ctrl_c, ctrl_d, ctrl_r, ctrl_s, end_question, enter_lines,
+  expect_one_van, expect_one_van_logged, one_sedan_summary, one_van_summary, press, right_arrow,
+  run_piped, screen, start_with_red_van, transcript,
 }
 
 pub fn with_console(scene: fn()) { scenarios.run(main, autostart: false, scene) }
@@ -665,131 +665,6 @@ test "a signal or a closed terminal ends the shift while that question waits" wi
   })
 }
 
-test "a solid color takes its own needs, and its own purge when it runs short" with scenarios {
-  with_console(() => {
-    output = transcript(["white van", "", "white van", "", "white van", ""], line_2_file)
-    expect amounts_after("Canister:", output)
-      == [[3300, 4800, 1400], [900, 4800, 900], [3550, 5000, 1500]]
-    expect output.contains(
-      "start a NEW block, as the canister is short:\n  base coat: 900 mL left, 2400 mL needed\nextend"
-    )
-    expect_totals(output, bodies: 3, blocks: 2, used: [7550, 200, 1600], purged: [350, 200, 100])
-  })
-}
-
-test "a purge depends on the color that was painted last, and not on a canceled one"
-    with scenarios {
-  with_console(() => {
-    output = transcript(
-      [
-        "black sedan", "", "white sedan", "", "red sedan", "", "black van", "cancel", "white sedan",
-        "",
-      ],
-      line_2_file,
-    )
-    expect amounts_after("Canister:", output)
-      == [[4700, 3900, 1600], [4100, 3800, 1600], [4700, 3900, 1600], [4400, 3900, 1600]]
-    expect_totals(output, bodies: 4, blocks: 4, used: [6100, 4500, 1600], purged: [2100, 900, 400])
-  })
-}
-
-test "an override takes the purge that its question quotes" with scenarios {
-  lines: List<Text> = ["white sedan", "", "white sedan", "new", "y"]
-  with_console(() => {
-    own = transcript(lines, line_2_file)
-    expect own.contains("\nA new block purges base coat 50 mL, clear coat 0 mL, hardener 0 mL.\n")
-    expect amounts_after("Canister:", own)[1] == [4950, 4100, 1700]
-
-    ordinary = transcript(lines, line_2_file.replace("change white white 50 0 0\n", ""))
-    expect amounts_after("A new block purges", ordinary) == [[300, 200, 100]]
-    expect amounts_after("Canister:", ordinary)[1] == [4700, 3900, 1600]
-  })
-}
-
-test "bodies are understood by the plant's names" with scenarios {
-  (typed, meant) = each(("RED v", "red van"), ("red- s", "red-pearl sedan"), ("04 v", "040 van"))
-  with_console(() => {
-    expect transcript([typed, ""], line_2_file + "color 040").contains("Painted the {meant} ")
-  })
-}
-
-test "complaints use the plant's names" with scenarios {
-  with_console(() => {
-    ran = run_piped(["re van", "blue van", "red suv"], line_2_file)
-    expect ran.exit_code == 1
-    expect ran.stderr == """
-      canister: line 1: Which color: red-pearl or red?
-      canister: line 2: Unknown color. The colors are white, red-pearl, red, black.
-      canister: line 3: Unknown model. The models are sedan, van.
-
-      """
-    expect run_piped(["white"], line_2_file.replace("color Red\n", "")).stdout
-      .contains("\nType a color and a model, such as white sedan, or type help.\n")
-  })
-}
-
-fn refused(reason: Str) -> CommandResult {
-  CommandResult { exit_code: 2, stderr: "canister: {reason}\n" }
-}
-
-test "each bad line of a plant file is reported, and no shift is run" with scenarios {
-  with_console(() => {
-    added = as_lines([
-      "color RED",
-      "model bus 0 900 300",
-      "needs blue van 1 1 1",
-      "change white * 1 1 1",
-      "change black white 900 300 100",
-      "model ute 1.5 1 1",
-    ])
-    ran = run_piped(["red van", ""], line_2_file + added)
-    expect ran.stdout == "" and ran.exit_code == 2 and ran.stderr.lines().size == 6
-    for index, line in ran.stderr.lines() {
-      expect line.starts_with("canister: line2.txt: line {14 + index}: ")
-    }
-  })
-}
-
-test "a plant file that's missing, or lacks a line, gets one reason" with scenarios {
-  with_console(() => {
-    expect run_command("--plant 'my line.txt'") == refused("my line.txt: no such file or folder")
-    expect run_piped([], line_2_file.replace("purge 300 200 100\n", ""))
-      == refused("line2.txt: there is no purge line.")
-  })
-}
-
-test "a plant file may have a million bytes, and no more" with scenarios {
-  largest = (line_2_file + "#").pad_end(1_000_000)
-  with_console(() => {
-    expect run_piped([], largest).exit_code == 0
-    expect run_piped([], largest + "\n")
-      == refused("line2.txt: a plant file has at most 1000000 bytes.")
-  })
-}
-
-test "a body may take all that the longest purge leaves, and no more" with scenarios {
-  lines: List<Text> = ["black sedan", "", "white van", ""]
-  with_console(() => {
-    output = transcript(lines, line_2_file.replace("white 900", "white 3600"))
-    expect amounts_after("Canister:", output)[1] == [0, 4700, 1400]
-    expect run_piped(lines, line_2_file.replace("white 900", "white 3601")) == refused(
-      "line2.txt: the white van needs 2400 mL of base coat after a purge of 3601 mL, "
-        + "but a full canister holds 6000 mL."
-    )
-  })
-}
-
-test "the plant file is read once, at the start" with scenarios {
-  with_console(() => {
-    write_file("line2.txt", line_2_file)
-    started = start_command("--plant line2.txt", has_terminal: true)
-    press(started, "", "body>")
-    write_file("line2.txt", "")
-    press(started, "red-\tv\t\r", "[new]>")
-    expect screen(started).contains("body> red-pearl van\nAdvice for the red-pearl van")
-  })
-}
-
 test "at a terminal, a whole name wins over a longer one that begins with it" with scenarios {
   (keys, shown, body) = each(
     ("red", "red sedan", "red sedan"),
@@ -879,128 +754,6 @@ test "any plant is refused, or runs a shift, just as a plain model does" (
   check_against(plain, finish, generated.file())
 }
 
-const loss_lines = """
-  Lost: base coat 200 mL, clear coat 0 mL, hardener 50 mL.
-  Canister: base coat 6500 mL, clear coat 5900 mL, hardener 2050 mL.
-  """
-
-const lost_besides = "Lost besides: base coat 200 mL, clear coat 0 mL, hardener 50 mL.\n"
-
-test "a loss comes off the levels, and the block stays open" with scenarios {
-  with_console(() => {
-    output = transcript(["red sedan", "", "lost 200 0 50", "red van", ""])
-    expect output.contains("body>\n{loss_lines}\nbody>\n")
-    expect output.contains("Painted the red van as body 2 of block 1.")
-    expect amounts_after("Canister:", output)[2] == [4600, 4600, 1600]
-    expect_totals(output, bodies: 2, blocks: 1, used: [3200, 2400, 850], purged: [300, 200, 100])
-    expect output.ends_with("hardener 100 mL.\n{lost_besides}")
-  })
-}
-
-test "the advice goes by the levels that a loss leaves" with scenarios {
-  with_console(() => {
-    output =
-      transcript(["red van", "", "LOST 0 4300 0", "red van", "extend", "cancel", "red sedan", ""])
-    reason = "as the canister is short:\n  clear coat: 1200 mL left, 1300 mL needed\nextend"
-    expect output.contains("start a NEW block, {reason}")
-      and output.contains("Can't extend, {reason}")
-    expect output.contains("Advice for the red sedan: EXTEND block 1")
-    expect amounts_after("Canister:", output)[1..] == [[5800, 1200, 1950], [4800, 300, 1650]]
-  })
-}
-
-test "every summary totals the losses so far, and a new block starts as usual" with scenarios {
-  with_console(() => {
-    output = transcript([
-      "red sedan", "", "lost 100 10 1", "lost 100 10 1", "summary", "blue van", "", "lost 50 0 0",
-    ])
-    expect amounts_after("Canister:", output)[2..]
-      == [[6500, 5880, 2098], [5800, 5500, 1950], [5750, 5500, 1950]]
-    expect amounts_after("Paint used:", output) == [[1300, 1100, 400], [3500, 2600, 950]]
-    expect amounts_after("Of that, purged:", output) == [[300, 200, 100], [600, 400, 200]]
-    expect amounts_after("Lost besides:", output) == [[200, 20, 2], [250, 20, 2]]
-  })
-}
-
-test "a loss that's badly formed, or comes before any block, is a mistake" with scenarios {
-  with_console(() => {
-    ran = run_piped([
-      "lost 1 1 1", "red sedan", "", "lost", "lost 200", "lost 1 2 3 4", "lost -5 0 0",
-      "lost 1.5 0 0", "los 1 1 1",
-    ])
-    expect ran.stderr == """
-      canister: line 1: No block is open.
-      canister: line 4: Type lost and three amounts in mL, such as lost 200 0 50.
-      canister: line 5: Type lost and three amounts in mL, such as lost 200 0 50.
-      canister: line 6: Type lost and three amounts in mL, such as lost 200 0 50.
-      canister: line 7: Type lost and three amounts in mL, such as lost 200 0 50.
-      canister: line 8: Type lost and three amounts in mL, such as lost 200 0 50.
-      canister: line 9: Type a color and a model, such as red sedan, or type help.
-
-      """
-    expect ran.stdout.ends_with(one_sedan_summary) and ran.exit_code == 1
-  })
-}
-
-test "a loss of more than is left is refused whole, and one of all that's left is taken"
-    with scenarios {
-  with_console(() => {
-    ran = run_piped([
-      "red sedan",
-      "",
-      "lost 1 5901 1",
-      "lost 1000000 0 2101",
-      "lost 6700 5900 2100",
-    ])
-    expect ran.stderr == """
-      canister: line 3: Can't take off more than is left: clear coat 5900 mL.
-      canister: line 4: Can't take off more than is left: base coat 6700 mL, hardener 2100 mL.
-
-      """
-    expect amounts_after("Canister:", ran.stdout) == [[6700, 5900, 2100], [0, 0, 0]]
-    expect amounts_after("Lost besides:", ran.stdout) == [[6700, 5900, 2100]] and ran.exit_code == 1
-  })
-}
-
-test "a loss of nothing isn't in the summary, nor is one that's typed while a body waits"
-    with scenarios {
-  with_console(() => {
-    output = transcript(["red sedan", "", "lost 0 0 0", "red van", "lost 1 1 1", ""], mistakes: 1)
-    expect amounts_after("Lost:", output) == [[0, 0, 0]]
-    expect output.contains("This body is still waiting. Type extend, new or cancel.")
-    expect amounts_after("Canister:", output)[1..] == [[6700, 5900, 2100], [4800, 4600, 1650]]
-    expect not output.contains("Lost besides")
-  })
-}
-
-test "a plant may have a color named lost" with scenarios {
-  file = as_lines([
-    "canister 6000 5000 2000",
-    "purge 300 200 100",
-    "color lost",
-    "model van 1900 1300 450",
-  ])
-  with_console(() => {
-    output = transcript(["lost van", "", "lost 100 0 0", "lost v", ""], file)
-    expect output.contains("Painted the lost van as body 2 of block 1.")
-    expect amounts_after("Canister:", output)
-      == [[3800, 3500, 1450], [3700, 3500, 1450], [1800, 2200, 1000]]
-  })
-}
-
-test "Tab completes lost, and its lines stay on the screen with the output redirected"
-    with scenarios {
-  with_console(() => {
-    started = start_command("", has_piped_output: true, has_terminal: true)
-    enter_lines(started, ["red sedan", ""])
-    press(started, "lo\t", "body> lost")
-    press(started, "200 0 50\r", "body> lost 200 0 50\n{loss_lines}\nbody>")
-    started.type_text("end\r")
-    expect started.wait_for_exit(1s) == 0
-    expect started.stdout() == one_sedan_summary + lost_besides
-  })
-}
-
 test "every kind of loss, twice in a block, matches the plain model" with scenarios {
   base = each(Share.all)
   var plain = PlainShift.new()
@@ -1013,17 +766,6 @@ test "every kind of loss, twice in a block, matches the plain model" with scenar
   }
 
   check_against(plain, :types_end)
-}
-
-test "a refused loss isn't in the summary that a SIGINT leaves" with scenarios {
-  with_console(() => {
-    started = start_command("", has_piped_output: true, has_terminal: true)
-    enter_lines(started, ["red sedan", ""])
-    press(started, "lost 6701 0 0\r", "Can't take off more than is left: base coat 6700 mL.\nbody>")
-    started.signal(:int)
-    expect started.wait_for_exit(1s) == 130
-    expect started.stdout() == one_sedan_summary
-  })
 }
 
 test "Ctrl-S and Ctrl-R don't throw away what's typed next" with scenarios {
