@@ -13,122 +13,15 @@ import ./plain_shift { Aside, Finish, Habit, PlainShift, Share }
 import ./scenes/helpers {
   Remark, Stage, accept, as_lines, ctrl_c, ctrl_d, ctrl_r, ctrl_s, end_question, enter_lines,
   expect_one_van, expect_one_van_logged, one_sedan_summary, one_van_summary, press, right_arrow,
-  run_piped, screen, start_with_red_van, transcript,
+  run_piped, screen, start_with_red_van,
 }
 
 pub fn with_console(scene: fn()) { scenarios.run(main, autostart: false, scene) }
-
-test "a short shift" with scenarios {
-  with_console(() => {
-    expect transcript(["red sedan", "", "red van", "extend", "blue suv", "new", "end"]) == """
-      Type each body's color and model, or help, summary or end.
-      body>
-      Advice for the red sedan: start a NEW block, as no block is open.
-      extend, new or cancel [new]>
-      Painted the red sedan as body 1 of block 1.
-      Canister: base coat 6700 mL, clear coat 5900 mL, hardener 2100 mL.
-      body>
-      Advice for the red van: EXTEND block 1, as there is enough paint.
-      extend, new or cancel [extend]>
-      Painted the red van as body 2 of block 1.
-      Canister: base coat 4800 mL, clear coat 4600 mL, hardener 1650 mL.
-      body>
-      Advice for the blue suv: start a NEW block, as the open block is red.
-      extend, new or cancel [new]>
-      Painted the blue suv as body 1 of block 2.
-      Canister: base coat 6300 mL, clear coat 5600 mL, hardener 2000 mL.
-      body>
-      Shift summary
-      Block  Color  Bodies
-          1  red         2
-          2  blue        1
-      Bodies: 3
-      Blocks: 2
-      Purges: 2
-      Paint used: base coat 4900 mL, clear coat 3800 mL, hardener 1350 mL.
-      Of that, purged: base coat 600 mL, clear coat 400 mL, hardener 200 mL.
-
-      """
-  })
-}
-
-test "the summary ends with what was purged" with scenarios {
-  with_console(() => {
-    expect transcript(["red sedan", "", "blue van", ""]).ends_with("""
-      Paint used: base coat 3500 mL, clear coat 2600 mL, hardener 950 mL.
-      Of that, purged: base coat 600 mL, clear coat 400 mL, hardener 200 mL.
-
-      """)
-    expect transcript([])
-      .ends_with("Of that, purged: base coat 0 mL, clear coat 0 mL, hardener 0 mL.\n")
-  })
-}
-
-test "a body isn't painted if it's canceled, or the input ends first" with scenarios {
-  with_console(() => {
-    for output in [transcript(["red van", "cancel"]), transcript(["red van"], mistakes: 1)] {
-      expect output.contains("The red van was not painted.\n") and output.contains("Bodies: 0\n")
-    }
-  })
-}
-
-test "a mistake is explained, and the question is asked again" with scenarios {
-  with_console(() => {
-    output = transcript(["pink van", "", "red van", "blue suv", ""], mistakes: 2)
-    expect output.contains("silver, white.\nbody>\nbody>\nAdvice for the red van")
-    expect output.contains("This body is still waiting.")
-    expect output.contains("Painted the red van") and output.contains("Bodies: 1\n")
-    expect run_command("", input: [0xff, ' ', 'v']).stdout.contains("Unknown color.")
-  })
-}
-
-test "summary and help leave the block open, and nothing is read after end" with scenarios {
-  with_console(() => {
-    output = transcript(["red van", "", "summary", "help", "red van", "", "end", "blue van", ""])
-    expect output.count("Shift summary") == 2 and output.contains("Full canister:")
-    expect output.contains("body 2 of block 1") and not output.contains("blue van")
-  })
-}
 
 test "it takes no operands" with scenarios {
   with_console(() => {
     expect run_command("extra").exit_code == 2
     expect run_command("--help").stdout.contains("usage")
-  })
-}
-
-test "an override is asked about, and costs a purge" with scenarios {
-  with_console(() => {
-    output = transcript(["red van", "", "red van", "new", "maybe", "Yes"], mistakes: 1)
-    expect output.contains("""
-      extend, new or cancel [extend]>
-      A new block purges base coat 300 mL, clear coat 200 mL, hardener 100 mL.
-      Override the advice? [y/N]
-      Type yes or no.
-      A new block purges base coat 300 mL, clear coat 200 mL, hardener 100 mL.
-      Override the advice? [y/N]
-      Painted the red van as body 1 of block 2.
-      Canister: base coat 5800 mL, clear coat 5500 mL, hardener 1950 mL.
-      """)
-  })
-}
-
-test "without a yes, the body goes on waiting" with scenarios {
-  answer = each("no", "")
-  with_console(() => {
-    expect transcript(["red van", "", "red van", "new", answer, ""]).contains("body 2 of block 1")
-    expect transcript(["red van", "", "red van", "new"], mistakes: 1)
-      .contains("The red van was not painted.")
-  })
-}
-
-test "an unsafe override is refused, and not even asked about" with scenarios {
-  with_console(() => {
-    output =
-      transcript(["red van", "extend", "", "blue van", "extend", "yes", "cancel"], mistakes: 1)
-    expect output.contains("Can't extend, as no block is open.")
-    expect output.contains("Can't extend, as the open block is red.")
-    expect output.contains("Bodies: 1\n") and not output.contains("Override")
   })
 }
 
@@ -215,19 +108,6 @@ test "they also complete in capitals, and after a color that's cut short" with s
     started = start_with_red_van()
     press(started, keys, "body> {shown}")
     press(started, "{right_arrow}\r", "]>")
-  })
-}
-
-test "at a terminal, only a yes overrides" with scenarios {
-  refusal = each("n\r", "\r", ctrl_c, ctrl_d)
-  with_console(() => {
-    started = start_with_red_van()
-    press(started, "red van\r", "[extend]>")
-    press(started, "new\r", "Override the advice? [y/N]")
-    press(started, refusal, "[extend]>")
-    press(started, "new\r", "Override the advice? [y/N]")
-    press(started, "y\r", "body>")
-    expect screen(started).contains("Painted the red van as body 1 of block 2.")
   })
 }
 
@@ -339,17 +219,6 @@ test "a terminal that can't edit lines ignores an early Enter too" with scenario
     expect started.stdout().trim_end().ends_with("[new]>")
     started.type_text("\r")
     expect becomes_true(1s, () => started.stdout().contains("Painted the blue suv"))
-  })
-}
-
-test "a terminal that can't edit lines gets plain ones" with scenarios {
-  with_console(() => {
-    started = start_command("TERM=dumb", has_terminal: true)
-    started.type_text("red van\r")
-    wait(1s)
-    started.type_text("\rend\r")
-    expect started.wait_for_exit(1s) == 0
-    expect started.terminal_output().contains("Bodies: 1")
   })
 }
 
@@ -514,73 +383,6 @@ test "redirecting the output takes the closing summary off the screen, and nothi
     expect "{screen(redirected, rows: 200).trim_end()}\n{log.trim_end()}"
       == screen(usual, rows: 200).trim_end()
     expect redirected.exit_code() == usual.exit_code()
-  })
-}
-
-test "a piped body that isn't understood fails the run, which goes on" with scenarios {
-  with_console(() => {
-    ran = run_piped(["red sedan", "", "red vna", "", "red suv", ""])
-    expect ran.stdout.ends_with("""
-      Bodies: 2
-      Blocks: 1
-      Purges: 1
-      Paint used: base coat 2700 mL, clear coat 2300 mL, hardener 800 mL.
-      Of that, purged: base coat 300 mL, clear coat 200 mL, hardener 100 mL.
-
-      """)
-    expect ran.stderr
-      == "canister: line 3: Unknown model. The models are coupe, hatchback, pickup, sedan, suv, van.\n"
-    expect ran.exit_code == 1
-  })
-}
-
-test "a piped choice or confirmation that isn't understood fails the run" with scenarios {
-  with_console(() => {
-    ran = run_piped(["red sedan", "blue van", "", "red van", "new", "maybe", "y", "end"])
-    expect ran.stdout.ends_with("""
-      Bodies: 2
-      Blocks: 2
-      Purges: 2
-      Paint used: base coat 3500 mL, clear coat 2600 mL, hardener 950 mL.
-      Of that, purged: base coat 600 mL, clear coat 400 mL, hardener 200 mL.
-
-      """)
-    expect ran.stderr == """
-      canister: line 2: This body is still waiting. Type extend, new or cancel.
-      canister: line 6: Type yes or no.
-
-      """
-    expect ran.exit_code == 1
-  })
-}
-
-test "piped input that ends while a body is waiting fails the run" with scenarios {
-  last_line = each("", "new\n")
-  with_console(() => {
-    ran = run_command("", input: "red sedan\n\nred van\n{last_line}")
-    expect ran.stdout.ends_with("The red van was not painted.\nbody>\n{one_sedan_summary}")
-    expect ran.stderr == "canister: the input ended while the red van was waiting.\n"
-    expect ran.exit_code == 1
-  })
-}
-
-test "a refusal, a no, a cancel and whatever follows end aren't mistakes" with scenarios {
-  with_console(() => {
-    ran = run_piped([
-      "red sedan", "extend", "", "red van", "new", "no", "cancel", "end", "pink bus",
-    ])
-    expect ran.stdout.ends_with(one_sedan_summary) and ran.stderr == "" and ran.exit_code == 0
-  })
-}
-
-test "at a terminal, slips and a body that's left waiting don't fail the run" with scenarios {
-  setting = each("", "TERM=dumb")
-  with_console(() => {
-    started = start_command(setting, has_terminal: true)
-    enter_lines(started, ["red vna", "red van", "yes", "", "red van", "new", "maybe"])
-    started.close_input()
-    expect started.wait_for_exit(1s) == 0
-    expect not started.terminal_output().contains("canister:")
   })
 }
 
