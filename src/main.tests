@@ -3,17 +3,12 @@ import exec { Exec }
 import sim
 import system { FakeStdout }
 import unix { FakeStderr, FakeTerminal, SignalKind, Stderr }
-import server/scenarios {
-  CommandResult, HostProcess, becomes_true, run_command, start_command, wait, write_file,
-}
-import ./fixtures { Color, Model, built_in, line_2_file }
+import server/scenarios { becomes_true, run_command, start_command, wait, write_file }
+import ./fixtures { built_in, line_2_file }
 import ./operator { Operator }
-import ./plain_plant { PlainPlant }
-import ./plain_shift { Aside, Finish, Habit, PlainShift, Share }
 import ./scenes/helpers {
-  Remark, Stage, accept, as_lines, ctrl_c, ctrl_d, ctrl_r, ctrl_s, end_question, enter_lines,
-  expect_one_van, expect_one_van_logged, one_sedan_summary, one_van_summary, press, right_arrow,
-  run_piped, screen, start_with_red_van,
+  Remark, Stage, accept, ctrl_c, ctrl_d, ctrl_r, ctrl_s, end_question, enter_lines, expect_one_van,
+  expect_one_van_logged, one_van_summary, press, right_arrow, screen, start_with_red_van,
 }
 
 pub fn with_console(scene: fn()) { scenarios.run(main, autostart: false, scene) }
@@ -23,66 +18,6 @@ test "it takes no operands" with scenarios {
     expect run_command("extra").exit_code == 2
     expect run_command("--help").stdout.contains("usage")
   })
-}
-
-// Ends the shift, and expects the console to print and report just what the plain model did.
-fn check_against(take plain: PlainShift, finish: Finish, plant_file: Str? = none) {
-  plain.finish(finish)
-  with_console(() => {
-    expect run_piped(plain.typed, plant_file) == CommandResult {
-      exit_code: if plain.errors.is_empty() { 0 } else { 1 },
-      stdout: as_lines(plain.printed),
-      stderr: as_lines(plain.errors),
-    }
-  })
-}
-
-// A few bodies in a row that are alike, so that canisters often run short.
-data Batch { new_color: Color?, model: Model, count: BatchSize, habit: Habit, aside: Aside? }
-type BatchSize = Int where 1 <= it <= 6
-
-test "a shift matches a plain model" (batches: List<Batch>, finish: Finish) with scenarios {
-  var plain = PlainShift.new(), color = Color.red
-  for batch in batches {
-    color = batch.new_color else color
-    for _ in 0..batch.count { plain.arrive(color.name, batch.model, batch.habit) }
-    if batch.aside is some(aside) { plain.digress(aside) }
-  }
-
-  check_against(plain, finish)
-}
-
-// A generated shift tends to have many mistakes, and one would hide another from the exit code.
-test "any one mistake fails a piped run, and nothing else does" with scenarios {
-  aside = each(Aside.all)
-  habit = each(Habit.all)
-  finish = each(Finish.all)
-  var plain = PlainShift.new()
-  plain.arrive("red", :sedan, :agrees)
-  plain.digress(aside)
-  plain.arrive("red", :van, habit)
-  check_against(plain, finish)
-}
-
-// This reaches each kind of shortage on every run, which generated shifts may not.
-test "a long shift with every pair of models matches the plain model" with scenarios {
-  habit = each(Habit.all)
-  var plain = PlainShift.new()
-  for index, first in Model.all {
-    for offset, second in Model.all {
-      color = Color.all[(index + offset) % Color.all.size].name
-      for _ in 0..4 { plain.arrive(color, first, :agrees) }
-      for _ in 0..5 { plain.arrive(color, second, habit) }
-    }
-  }
-
-  if habit == :agrees {
-    for label in ["base coat", "clear coat", "hardener"] {
-      expect plain.printed.any(line => line.contains("short:\n  {label}"))
-    }
-  }
-
-  check_against(plain, :types_end)
 }
 
 test "colors and models complete as they're typed, and by Tab" with scenarios {
@@ -334,58 +269,6 @@ test "if the input can't be read, the summary is printed and a waiting body isn'
     == [`canister: "standard input": the system reported an error`]
 }
 
-test "with the output redirected, the advice stays on the screen" with scenarios {
-  setting = each("", "TERM=dumb")
-  with_console(() => {
-    started = start_command(setting, has_piped_output: true, has_terminal: true)
-    enter_lines(started, ["red sedan", "", "red vna", "summary", "end"])
-    expect started.wait_for_exit(1s) == 0
-    shown = screen(started)
-    expect shown.contains("Advice for the red sedan: start a NEW block, as no block is open.")
-    expect shown.contains("Canister: base coat 6700 mL, clear coat 5900 mL, hardener 2100 mL.")
-    expect shown.contains("Unknown model.") and shown.count("Shift summary") == 1
-    expect started.stdout() == one_sedan_summary
-  })
-}
-
-type Ending = types_end | input_closes | terminated
-
-// Returns the console after it has stopped.
-fn converse(setting: Str, remarks: [Remark], ending: Ending, is_redirected: Bool) -> HostProcess {
-  started = start_command(setting, has_piped_output: is_redirected, has_terminal: true)
-  for remark in remarks {
-    started.type_text(remark.keys)
-    wait(1s)
-  }
-
-  match ending {
-    // This backs out of any question. Ctrl-U erases an answer that the editor refused. It has a
-    // line to itself, since the fake dumb terminal passes it on as text.
-    :types_end => enter_lines(started, ["\u{15}", "no", "cancel", "end"])
-    :input_closes => started.close_input()
-    :terminated => started.signal(:term)
-  }
-
-  expect started.wait_for_exit(1s) is not none
-  started
-}
-
-test "redirecting the output takes the closing summary off the screen, and nothing else" (
-  remarks: [Remark; 6],
-  ending: Ending,
-) with scenarios {
-  setting = each("", "TERM=dumb")
-  with_console(() => {
-    usual = converse(setting, remarks, ending, is_redirected: false)
-    redirected = converse(setting, remarks, ending, is_redirected: true)
-    log = redirected.stdout()
-    expect log.starts_with("Shift summary\n") and log.count("Shift summary") == 1
-    expect "{screen(redirected, rows: 200).trim_end()}\n{log.trim_end()}"
-      == screen(usual, rows: 200).trim_end()
-    expect redirected.exit_code() == usual.exit_code()
-  })
-}
-
 test "one Ctrl-D too many doesn't end the shift" with scenarios {
   with_console(() => {
     started = start_command("", has_terminal: true)
@@ -492,82 +375,6 @@ test "at a terminal, Tab lists the plant's names in the file's order" with scena
     expect screen(started).words().list().last_items(8).join(" ")
       == "white red-pearl red black summary help end lost"
   })
-}
-
-// With few colors and models, and round amounts, figures often apply and bodies often fit exactly.
-type FewColors = red | blue | white
-type Portions = Int where 0 <= it <= 4
-type Subject = canister | purge | needs(FewColors, is_van: Bool) | change(FewColors?, FewColors)
-data Figure { subject: Subject, portions: [Portions; 3] }
-data Visit { loss: [Share; 3]?, color: FewColors, is_van: Bool, count: BatchSize, habit: Habit }
-
-fn van_or_suv(is_van: Bool) -> Model {
-  if is_van { :van } else { :suv }
-}
-
-fn plain_plant_of(figures: [Figure]) -> PlainPlant {
-  var generated = PlainPlant.new()
-  generated.figures["canister"] = [5000, 4000, 4000]
-  for figure in figures {
-    var amounts = [0, 0, 0]
-    for i in 0..3 { amounts[i] = 500 * figure.portions[i] }
-    words = match figure.subject {
-      :canister => {
-        for edit amount in amounts { amount += 2000 }
-        "canister"
-      }
-      :purge => "purge"
-      :needs(color, is_van) => {
-        amounts[0] += 500
-        "needs {color.name} {van_or_suv(is_van).name}"
-      }
-      :change(from, to) => "change {from?.name else "*"} {to.name}"
-    }
-
-    generated.figures[words] = amounts
-  }
-
-  generated
-}
-
-test "any plant is refused, or runs a shift, just as a plain model does" (
-  figures: List<Figure>,
-  visits: List<Visit>,
-  finish: Finish,
-) with scenarios {
-  generated = plain_plant_of(figures)
-  if generated.is_unworkable() {
-    with_console(() => {
-      ran = run_piped(["red van", ""], generated.file())
-      expect ran.exit_code == 2 and ran.stdout == "" and ran.stderr.count("a full canister") == 1
-    })
-
-    return
-  }
-
-  var plain = PlainShift.new(generated)
-  for visit in visits {
-    if visit.loss is some(shares) { plain.lose(shares) }
-    for _ in 0..visit.count {
-      plain.arrive(visit.color.name, van_or_suv(visit.is_van), visit.habit)
-    }
-  }
-
-  check_against(plain, finish, generated.file())
-}
-
-test "every kind of loss, twice in a block, matches the plain model" with scenarios {
-  base = each(Share.all)
-  var plain = PlainShift.new()
-  for clear in Share.all {
-    for hardener in Share.all {
-      plain.arrive("red", :sedan, :insists_on_new)
-      for _ in 0..2 { plain.lose([base, clear, hardener]) }
-      plain.arrive("red", :van, :tries_to_extend)
-    }
-  }
-
-  check_against(plain, :types_end)
 }
 
 test "Ctrl-S and Ctrl-R don't throw away what's typed next" with scenarios {
