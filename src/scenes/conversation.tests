@@ -1,6 +1,5 @@
 // The advice, the choices, overrides and the summary.
 import server/scenarios { run_command, start_command, wait }
-import ../fixtures { Color }
 import ../main { with_console }
 import ./helpers { ctrl_c, ctrl_d, press, screen, start_with_red_van, transcript }
 

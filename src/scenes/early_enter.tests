@@ -1,36 +1,37 @@
 // An Enter that comes before the advice can have been read.
 import sim
-import server/scenarios { becomes_true, start_command, wait }
+import server/scenarios { HostProcess, start_command, wait }
 import ../main { with_console }
-import ./helpers { ctrl_r, press, right_arrow, start_with_red_van }
+import ./helpers { enter_lines, press, right_arrow, screen }
 
-test "an Enter that's pressed twice doesn't accept the advice unseen" with scenarios {
-  with_console(() => {
-    started = start_with_red_van()
-    press(started, "blue suv\r\r", "[new]>")
-    press(started, "cancel\r", "The blue suv was not painted.\nbody>")
-  })
+fn wait_for_question(console: HostProcess) {
+  while not console.terminal_output().contains("[new]>") { wait(1ms) }
 }
 
-test "an early Enter doesn't accept the advice, even after another key" with scenarios {
-  (setting, key) = each(("", " "), ("", "\t"), ("", right_arrow), ("TERM=dumb", " "))
+test "an Enter that's sent along with its body leaves the question open, even after another key"
+    with scenarios {
+  (setting, key) = each(
+    ("", ""),
+    ("", " "),
+    ("", "\t"),
+    ("", right_arrow),
+    ("TERM=dumb", " "),
+    ("TERM=dumb", "\r"),
+  )
+  earlier_vans = each(0, 1)
+  (answer, outcome) =
+    each(("", "Painted the blue suv"), ("cancel", "The blue suv was not painted."))
   with_console(() => {
     started = start_command(setting, has_terminal: true)
+    for _ in 0..earlier_vans { enter_lines(started, ["red van", ""]) }
     started.type_text("blue suv\r{key}\r")
     wait(1s)
     expect started.stdout().contains("Advice for the blue suv")
-    expect started.stdout().count("Painted") == 0
-  })
-}
+    expect started.stdout().count("Painted") == earlier_vans
+    expect screen(started).trim_end().ends_with("[new]>")
 
-test "a terminal that can't edit lines ignores an early Enter too" with scenarios {
-  with_console(() => {
-    started = start_command("TERM=dumb", has_terminal: true)
-    started.type_text("blue suv\r\r\r")
-    wait(1s)
-    expect started.stdout().trim_end().ends_with("[new]>")
-    started.type_text("\r")
-    expect becomes_true(1s, () => started.stdout().contains("Painted the blue suv"))
+    press(started, "{answer}\r", "\nbody>")
+    expect screen(started).contains(outcome)
   })
 }
 
@@ -49,46 +50,40 @@ table IdleKey | keys: Str {
 
 type UnseenMs = Int where 0 <= it <= 90
 
-test "no keys accept advice that can't have been read, and a later Enter does" (
+test "no keys accept the advice within a tenth of a second of its body, or of its question" (
   idle_keys: [IdleKey; 3],
   pause: UnseenMs,
 ) with scenarios {
   // An Enter is timed when it's read, and a fake's reads would otherwise take 2 ms each.
   sim.set_max_delay(0ms)
   setting = each("", "TERM=dumb")
+  is_after_question = each(false, true)
   with_console(() => {
     started = start_command(setting, has_terminal: true)
     started.type_text("blue suv\r")
+    if is_after_question { wait_for_question(started) }
     wait(Duration.from_ms(pause))
     for key in idle_keys { started.type_text(key.keys) }
-    started.type_text("\r")
-    wait(1s)
+    enter_lines(started, [""])
     expect started.stdout().count("Painted") == 0
 
-    started.type_text("\r")
-    wait(1s)
+    enter_lines(started, [""])
     expect started.stdout().count("Painted the blue suv") == 1
   })
 }
 
-test "Enter counts only from a tenth of a second after the question is on the screen" (
-  idle_keys: [IdleKey; 2],
-  pause: UnseenMs,
-) with scenarios {
+type SeenMs = Int where 110 <= it <= 200
+
+test "Enter accepts the advice from a tenth of a second after its question" (pause: SeenMs)
+    with scenarios {
   sim.set_max_delay(0ms)
   setting = each("", "TERM=dumb")
-  is_early = each(true, false)
   with_console(() => {
     started = start_command(setting, has_terminal: true)
     started.type_text("blue suv\r")
-    while not started.terminal_output().contains("[new]>") { wait(1ms) }
-    wait(Duration.from_ms(if is_early { pause } else { 110 + pause }))
-    if is_early {
-      for key in idle_keys { started.type_text(key.keys) }
-    }
-
-    started.type_text("\r")
-    wait(1s)
-    expect started.stdout().count("Painted") == if is_early { 0 } else { 1 }
+    wait_for_question(started)
+    wait(Duration.from_ms(pause))
+    enter_lines(started, [""])
+    expect started.stdout().count("Painted") == 1
   })
 }
