@@ -2,7 +2,7 @@
 # Presses Enter before and after the terminal has taken the advice and its question.
 import time
 
-from slow_terminal import CTRL_Q, CTRL_S, CTRL_U, SLOW, UNREAD, Console, ml, run_all
+from helpers import CTRL_Q, CTRL_S, CTRL_U, SLOW, UNREAD, after_painting, ml, run_all
 
 
 def expect_van_waiting(console):
@@ -14,9 +14,7 @@ def expect_van_waiting(console):
 
 
 def check_paused_screen():
-    with Console("dumb") as console:
-        console.press("", "body>")
-        console.accept("red sedan")
+    with after_painting("red sedan", "dumb") as console:
         console.press(f"{CTRL_S}red van\r")
         time.sleep(0.5)
         console.press("\r")
@@ -25,9 +23,7 @@ def check_paused_screen():
 
 
 def check_stalled_advice(term, keys):
-    with Console(term) as console:
-        console.press("", "body>")
-        console.accept("red sedan")
+    with after_painting("red sedan", term) as console:
         console.stall()
         console.press("red van\r")
         time.sleep(0.5)
@@ -39,9 +35,7 @@ def check_stalled_advice(term, keys):
 
 def check_early_enter_behind_slow_keys():
     """The editor takes far more than a tenth of a second to draw its way to this Enter."""
-    with Console(speed=SLOW) as console:
-        console.press("", "body>")
-        console.accept("red sedan")
+    with after_painting("red sedan", speed=SLOW) as console:
         console.stall()
         console.press("red van\r" + "x\x7f" * 1000 + "\r")
         time.sleep(0.5)
@@ -53,9 +47,7 @@ def check_early_enter_behind_slow_keys():
 def check_stalled_question(keys):
     """Stalls the screen in the moment between the advice and its question."""
     for _ in range(10):
-        with Console() as console:
-            console.press("", "body>")
-            console.accept("red sedan")
+        with after_painting("red sedan") as console:
             console.press("red van\r", "Advice for the red van")
             console.stall()
             time.sleep(0.5)
@@ -71,9 +63,7 @@ def check_stalled_question(keys):
 
 def check_taken_but_not_drawn(term):
     """This is the rule's limit: the console can't tell that nobody has seen the advice."""
-    with Console(term) as console:
-        console.press("", "body>")
-        console.accept("red sedan")
+    with after_painting("red sedan", term) as console:
         console.speed = UNREAD
         console.press("red van\r")
         time.sleep(1)

@@ -4,16 +4,14 @@ import re
 import termios
 import time
 
-from slow_terminal import CTRL_C, CTRL_U, CTRL_Z, FAST, LARGE_PLANT, SLOW, UNREAD
-from slow_terminal import Console, ml, run_all, wait_until
+from helpers import CTRL_C, CTRL_U, CTRL_Z, FAST, LARGE_PLANT, SLOW, UNREAD
+from helpers import Console, after_painting, ml, run_all, wait_until
 
 BACKSPACE, CTRL_BACKSLASH, ESC = "\x7f\x1c\x1b"
 
 
 def check_interrupted_help():
-    with Console(plant=LARGE_PLANT, speed=SLOW) as console:
-        console.press("", "body>")
-        console.accept("a0 x0")
+    with after_painting("a0 x0", plant=LARGE_PLANT, speed=SLOW) as console:
         console.press("help\r", "Except for")
         for key in [CTRL_C, CTRL_C, CTRL_BACKSLASH]:
             time.sleep(0.5)
@@ -28,9 +26,7 @@ def check_interrupted_help():
 
 
 def check_corrected_loss():
-    with Console(plant=LARGE_PLANT, speed=SLOW) as console:
-        console.press("", "body>")
-        console.accept("a0 x0")
+    with after_painting("a0 x0", plant=LARGE_PLANT, speed=SLOW) as console:
         console.press("help\rlost 2000")
         time.sleep(1)
         console.press(f"{BACKSPACE} 0 50\r", "Canister:")
@@ -55,9 +51,7 @@ def type_or_paste(console, text):
 
 def replies_to(keys, redirection, is_behind):
     """Puts each key in the middle of a loss, and returns what the console made of those lines."""
-    with Console(plant=LARGE_PLANT, redirection=redirection) as console:
-        console.press("", "body>")
-        console.accept("a0 x0")
+    with after_painting("a0 x0", plant=LARGE_PLANT, redirection=redirection) as console:
         console.speed = SLOW if is_behind else FAST
         console.press("help\r", "Except for")
         if is_behind:
@@ -87,9 +81,7 @@ def check_same_meaning(keys, redirection="> shift.log"):
 
 def check_drummed_key(key):
     """Presses the key every millisecond, so that some presses come between two prompts."""
-    with Console() as console:
-        console.press("", "body>")
-        console.accept("red van")
+    with after_painting("red van") as console:
         for _ in range(20):
             console.press("help\r")
             for _ in range(20):
@@ -101,9 +93,7 @@ def check_drummed_key(key):
 
 def check_key_after_ctrl_z(key):
     """With no shell to go back to, Ctrl-Z can't suspend the console."""
-    with Console() as console:
-        console.press("", "body>")
-        console.accept("red van")
+    with after_painting("red van") as console:
         console.press(CTRL_Z)
         time.sleep(0.7)
         console.press(key)
@@ -112,9 +102,8 @@ def check_key_after_ctrl_z(key):
 
 
 def check_suspension(resumption, keys, exit_code):
-    with Console(script=f"set -m; {{}}; echo suspended; read line; {resumption}") as console:
-        console.press("", "body>")
-        console.accept("red van")
+    script = f"set -m; {{}}; echo suspended; read line; {resumption}"
+    with after_painting("red van", script=script) as console:
         console.press(CTRL_Z, "suspended")
         assert not is_marking_pastes(console)
         time.sleep(0.2)

@@ -5,16 +5,14 @@ import os
 import signal
 import time
 
-from slow_terminal import CTRL_C, CTRL_D, CTRL_S, CTRL_Z, LARGE_PLANT, UNREAD
-from slow_terminal import Console, ml, run_all, wait_until
+from helpers import CTRL_C, CTRL_D, CTRL_S, CTRL_Z, LARGE_PLANT, UNREAD
+from helpers import Console, after_painting, ml, run_all, wait_until
 
 SIGNALS = [signal.SIGHUP, signal.SIGINT, signal.SIGTERM]
 
 
 def check_paused_screen(number):
-    with Console("dumb") as console:
-        console.press("", "body>")
-        console.accept("red van")
+    with after_painting("red van", "dumb") as console:
         console.press(f"{CTRL_S}red van\r")
         time.sleep(0.5)
         console.process.send_signal(number)
@@ -22,9 +20,7 @@ def check_paused_screen(number):
 
 
 def check_unread_help():
-    with Console(plant=LARGE_PLANT) as console:
-        console.press("", "body>")
-        console.accept("a0 x0")
+    with after_painting("a0 x0", plant=LARGE_PLANT) as console:
         console.speed = UNREAD
         console.press("help\r")
         time.sleep(1)
@@ -49,9 +45,7 @@ EDITOR_REMARKS = [("", "", keys) for keys in ["r", "\t", "end\r", CTRL_C, CTRL_D
 
 def check_stalled_remark(term, remark, number):
     lead_up, reply, keys = remark
-    with Console(term) as console:
-        console.press("", "body>")
-        console.accept("red van")
+    with after_painting("red van", term) as console:
         console.press(lead_up, reply)
         console.stall()
         console.press(keys)

@@ -1,8 +1,10 @@
-"""Runs the built program, $PROGRAM, at a real terminal whose screen can be slow or stalled.
+"""What the scripts here share. It isn't a test itself.
 
-The scenario tests' fake terminal takes all output at once, so it can't show these cases.
+Console runs the built program, $PROGRAM, at a real terminal, whose screen can be slow or stalled.
+The scenes' fake terminal takes all output at once, so it can't show that.
 """
 import concurrent.futures
+import contextlib
 import os
 import pathlib
 import pty
@@ -120,6 +122,15 @@ class Console:
             assert last_line == f"Lost besides: {lost}.\n", log
         else:
             assert last_line.startswith("Of that, purged:") and last_line.endswith(".\n"), log
+
+
+@contextlib.contextmanager
+def after_painting(body, *arguments, **options):
+    """Gives a Console that has painted one body, and is asking for the next."""
+    with Console(*arguments, **options) as console:
+        console.press("", "body>")
+        console.accept(body)
+        yield console
 
 
 def run_all(checks):
