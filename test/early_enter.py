@@ -2,7 +2,7 @@
 # Presses Enter before and after the terminal has taken the advice and its question.
 import time
 
-from helpers import CTRL_Q, CTRL_S, CTRL_U, SLOW, UNREAD, after_painting, ml, run_all
+from helpers import CTRL_Q, CTRL_S, CTRL_U, SLOW, TERMS, UNREAD, after_painting, ml, run_all
 
 
 def expect_van_waiting(console):
@@ -71,7 +71,6 @@ def check_taken_but_not_drawn(term):
         console.expect_ending(0, 2, ml(3200, 2400, 850))
 
 
-TERMS = ["xterm", "dumb"]
 IDLE_KEYS = ["", " ", "\r", "x\x7f", f"x{CTRL_U}"]
 run_all(
     [(check_paused_screen,), (check_early_enter_behind_slow_keys,)]

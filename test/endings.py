@@ -1,20 +1,14 @@
 #!/usr/bin/env python3
 # Cuts a shift of the built program, $PROGRAM, short with real signals and a real failed read,
-# while a body is waiting. The scenario tests' fakes wouldn't show a summary left in a buffer.
+# while a body is waiting. The scenes' fakes wouldn't show a summary left in a buffer.
 import os
 import signal
 import socket
 import subprocess
 
-SUMMARY = b"""Shift summary
-Block  Color  Bodies
-    1  red         1
-Bodies: 1
-Blocks: 1
-Purges: 1
-Paint used: base coat 2200 mL, clear coat 1500 mL, hardener 550 mL.
-Of that, purged: base coat 300 mL, clear coat 200 mL, hardener 100 mL.
-"""
+from helpers import ml, one_red_body_summary
+
+SUMMARY = one_red_body_summary(ml(2200, 1500, 550)).encode()
 SIGNALS = [signal.SIGHUP, signal.SIGINT, signal.SIGTERM]
 
 

@@ -16,6 +16,7 @@ import termios
 import threading
 import time
 
+TERMS = ["xterm", "dumb"]  # The first gets the line editor, and the second plain lines.
 FAST, SLOW, UNREAD = 100_000_000, 100_000, 0  # Bytes a second.
 CTRL_C, CTRL_D, CTRL_Q, CTRL_S, CTRL_U, CTRL_Z = "\x03\x04\x11\x13\x15\x1a"
 
@@ -35,6 +36,18 @@ def ml(base, clear, hardener):
     return f"base coat {base} mL, clear coat {clear} mL, hardener {hardener} mL"
 
 
+def one_red_body_summary(used):
+    return f"""Shift summary
+Block  Color  Bodies
+    1  red         1
+Bodies: 1
+Blocks: 1
+Purges: 1
+Paint used: {used}.
+Of that, purged: {ml(300, 200, 100)}.
+"""
+
+
 def wait_until(is_done, describe):
     deadline = time.monotonic() + 30
     while not is_done():
@@ -43,7 +56,11 @@ def wait_until(is_done, describe):
 
 
 class Console:
-    """The console in a folder of its own. Its screen is read at `speed`, which may be changed."""
+    """The console at a terminal and in a folder of its own.
+
+    Its screen is read at `speed`, which may be changed. A shell runs `script`, in which {} is the
+    console's command.
+    """
 
     def __init__(
         self, term="xterm", plant=None, redirection="> shift.log", speed=FAST, script="exec {}"
@@ -73,11 +90,15 @@ class Console:
     def __exit__(self, *_):
         self.process.kill()
         self.process.wait()
-        self.is_open = False
-        self.screen.join()
-        os.close(self.terminal)
+        self.close_terminal()
         os.close(self.theirs)
         self.folder.cleanup()
+
+    def close_terminal(self):
+        if self.is_open:
+            self.is_open = False
+            self.screen.join()
+            os.close(self.terminal)
 
     def read_screen(self):
         while self.is_open:
@@ -103,10 +124,17 @@ class Console:
             wait_until(lambda: reply in self.shown[self.seen :], lambda: (reply, self.shown[-900:]))
             self.seen = self.shown.index(reply, self.seen) + len(reply)
 
-    def accept(self, body, *replies):
-        self.press(f"{body}\r", "Advice for", "]>")
+    def accept(self, body, *replies, advice="Advice for"):
+        self.press(f"{body}\r", advice, "]>")
         time.sleep(0.5)  # An Enter that comes sooner doesn't count.
         self.press("\r", "Painted", *replies, "body>")
+
+    def finish(self):
+        """Waits until the console has ended and all its text is shown. Returns its exit code."""
+        exit_code = self.process.wait(30)
+        os.write(self.theirs, b"(ended)")
+        self.press("", "(ended)")
+        return exit_code
 
     def log(self):
         return (self.path / "shift.log").read_text()

@@ -67,8 +67,7 @@ def replies_to(keys, redirection, is_behind):
 
         console.press("end\r")
         console.speed = FAST
-        exit_code = console.process.wait(30)
-        time.sleep(0.2)
+        exit_code = console.finish()
         return exit_code, re.findall(r"(?:Lost|Type [al]|Unknown)[^\r]*", console.shown)
 
 

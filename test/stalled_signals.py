@@ -5,7 +5,7 @@ import os
 import signal
 import time
 
-from helpers import CTRL_C, CTRL_D, CTRL_S, CTRL_Z, LARGE_PLANT, UNREAD
+from helpers import CTRL_C, CTRL_D, CTRL_S, CTRL_Z, LARGE_PLANT, TERMS, UNREAD
 from helpers import Console, after_painting, ml, run_all, wait_until
 
 SIGNALS = [signal.SIGHUP, signal.SIGINT, signal.SIGTERM]
@@ -87,7 +87,6 @@ def check_summary_on_slow_screen(term):
         console.press("", "\nShift summary\r\nBodies: 0\r\n", "Of that, purged:")
 
 
-TERMS = ["xterm", "dumb"]
 places = (
     [(check_stalled_remark, term, remark) for term in TERMS for remark in REMARKS]
     + [(check_stalled_remark, "xterm", remark) for remark in EDITOR_REMARKS]
