@@ -20,15 +20,28 @@ TERMS = ["xterm", "dumb"]  # The first gets the line editor, and the second plai
 FAST, SLOW, UNREAD = 100_000_000, 100_000, 0  # Bytes a second.
 CTRL_C, CTRL_D, CTRL_Q, CTRL_S, CTRL_U, CTRL_Z = "\x03\x04\x11\x13\x15\x1a"
 
-# Its help has about 400 KB.
+# As many names as a plant may have, and as long. Names that differ early have the most short forms,
+# and so the most suggestions.
 COLORS = [f"{letter}{n}".ljust(20, "c") for letter in "abcdef" for n in range(10)]
 MODELS = [f"{letter}{n}".ljust(20, "m") for letter in "xyz" for n in range(10)]
+
+# Its help has about 400 KB.
 LARGE_PLANT = "\n".join(
     ["canister 8000 7000 2500", "purge 300 200 100"]
     + [f"color {color}" for color in COLORS]
     + [f"model {model} 1000 900 300" for model in MODELS]
     + [f"needs {color} {model} 900 800 7" for color in COLORS for model in MODELS]
     + [f"change {old} {new} 100 100 0" for old in COLORS for new in COLORS]
+)
+
+# This one has every figure that can be set, and the largest amounts.
+LARGEST_PLANT = "\n".join(
+    ["canister 1000000 1000000 1000000", "purge 1 1 1"]
+    + [f"color {color}" for color in COLORS]
+    + [f"model {model} 1 1 1" for model in MODELS]
+    + [f"needs {color} {model} 900000 0 7" for color in COLORS for model in MODELS]
+    + [f"change {old} {new} 100000 1000000 0" for old in COLORS + ["*"] for new in COLORS]
+    + [""]
 )
 
 
@@ -53,6 +66,13 @@ def wait_until(is_done, describe):
     while not is_done():
         assert time.monotonic() < deadline, describe()
         time.sleep(0.01)
+
+
+def run_piped(plant, typed):
+    """Pipes the text to the console, with the plant in plant.txt, and returns how it ended."""
+    pathlib.Path("plant.txt").write_text(plant)
+    command = [os.environ["PROGRAM"], "--plant", "plant.txt"]
+    return subprocess.run(command, input=typed, capture_output=True, text=True, timeout=120)
 
 
 class Console:
