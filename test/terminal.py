@@ -1,11 +1,14 @@
 #!/usr/bin/env python3
-# Redirects the built program's output and hangs up on it at a real terminal, which the scenes' fake
-# one can't show.
+# Redirects the built program's output and cuts its shift short at a real terminal, for what the
+# scenes' fake one can't show.
 import signal
+import termios
 
-from helpers import CTRL_D, TERMS, Console, after_painting, ml, one_red_body_summary, run_all
+from helpers import CTRL_C, CTRL_D, TERMS
+from helpers import Console, after_painting, ml, one_red_body_summary, run_all
 
 ONE_SEDAN = one_red_body_summary(ml(1300, 1100, 400))
+ONE_VAN = one_red_body_summary(ml(2200, 1500, 550))
 
 
 def check_redirected_output(redirection, term, summaries_shown):
@@ -58,6 +61,37 @@ def check_closed_terminal(script, asks_to_end, exit_code):
         assert console.log() == ONE_SEDAN
 
 
+def check_signal_in_editor(number):
+    console = Console()
+    modes = termios.tcgetattr(console.theirs)
+    with console:
+        console.press("", "body>")
+        console.accept("red van")
+        console.press("red suv\r", "[extend]>")
+        console.process.send_signal(number)
+        assert console.finish() == -number
+        assert console.log() == ONE_VAN
+        assert termios.tcgetattr(console.theirs) == modes
+
+
+def check_ctrl_d_on_plain_lines():
+    with after_painting("red van", "dumb") as console:
+        console.press("red suv\r", "[extend]>")
+        console.press(CTRL_D, "The red suv was not painted.")
+        assert console.finish() == 0
+        assert "[y/N]" not in console.shown, console.shown
+        assert console.log() == ONE_VAN
+
+
+def check_ctrl_c_on_plain_lines():
+    with after_painting("red van", "dumb") as console:
+        console.press("red suv\r", "[extend]>")
+        console.press("new\r", "Override the advice? [y/N]")
+        console.press(CTRL_C)
+        assert console.finish() == -signal.SIGINT
+        assert console.log() == ONE_VAN
+
+
 run_all(
     [(check_redirected_output, "> shift.log", term, 1) for term in TERMS]
     + [(check_redirected_output, "| tee shift.log", term, 2) for term in TERMS]
@@ -66,4 +100,6 @@ run_all(
     + [(check_closed_terminal, "exec {}", asks, -signal.SIGHUP) for asks in [False, True]]
     # With no SIGHUP, only its input tells the console that nobody is left to ask.
     + [(check_closed_terminal, "trap '' HUP; exec {}", asks, 0) for asks in [False, True]]
+    + [(check_signal_in_editor, number) for number in [signal.SIGQUIT, signal.SIGTERM]]
+    + [(check_ctrl_d_on_plain_lines,), (check_ctrl_c_on_plain_lines,)]
 )

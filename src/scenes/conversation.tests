@@ -1,7 +1,9 @@
 // The advice, the choices, overrides and the summary.
 import server/scenarios { run_command, start_command, wait }
 import ../main { with_console }
-import ./helpers { ctrl_c, ctrl_d, press, screen, start_with_red_van, transcript }
+import ./helpers {
+  amounts_after, ctrl_c, ctrl_d, expect_totals, press, screen, start_with_red_van, transcript,
+}
 
 test "a short shift" with scenarios {
   with_console(() => {
@@ -72,6 +74,16 @@ test "a mistake is explained, and the question is asked again" with scenarios {
     expect output.contains("This body is still waiting.")
     expect output.contains("Painted the red van") and output.contains("Bodies: 1\n")
     expect run_command("", input: [0xff, ' ', 'v']).stdout.contains("Unknown color.")
+  })
+}
+
+test "piped lines may end with CR LF" with scenarios {
+  with_console(() => {
+    output = transcript(
+      ["red sedan", "", "lost 200 0 50", "red van", "new", "y", "end"].map(line => "{line}\r")
+    )
+    expect_totals(output, bodies: 2, blocks: 2, used: [3500, 2600, 950], purged: [600, 400, 200])
+    expect amounts_after("Lost besides:", output) == [[200, 0, 50]]
   })
 }
 

@@ -34,6 +34,26 @@ test "colors and models complete in capitals, and after a color that's cut short
   })
 }
 
+test "Tab completes a choice, in either case" with scenarios {
+  with_console(() => {
+    started = start_with_red_van()
+    press(started, "red suv\r", "[extend]>")
+    press(started, "c\t\r", "[extend]> cancel\nThe red suv was not painted.\nbody>")
+    press(started, "red suv\r", "[extend]>")
+    press(started, "N\t\r", "Override the advice? [y/N]")
+    expect screen(started).contains("[extend]> new\n")
+    press(
+      started,
+      "y\r",
+      """
+        Painted the red suv as body 1 of block 2.
+        Canister: base coat 6300 mL, clear coat 5600 mL, hardener 2000 mL.
+        body>
+        """,
+    )
+  })
+}
+
 test "at a terminal, a whole name wins over a longer one that begins with it" with scenarios {
   (keys, shown, body) = each(
     ("red", "red sedan", "red sedan"),

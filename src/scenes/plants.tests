@@ -52,6 +52,24 @@ test "bodies are understood by the plant's names" with scenarios {
   })
 }
 
+test "a color may be named like a choice, and a model like a command" with scenarios {
+  file = as_lines([
+    "canister 8000 7000 2500",
+    "purge 300 200 100",
+    "color new",
+    "color cancel",
+    "model end 1000 900 300",
+    "model help 1 0 0",
+  ])
+  with_console(() => {
+    output = transcript(["new end", "new", "new end", "", "cancel help", "cancel", "end"], file)
+    expect output.contains("Painted the new end as body 2 of block 1.")
+    expect amounts_after("Canister:", output)[1] == [5700, 5000, 1800]
+    expect output.contains("The cancel help was not painted.")
+    expect_totals(output, bodies: 2, blocks: 1, used: [2300, 2000, 700], purged: [300, 200, 100])
+  })
+}
+
 test "complaints use the plant's names" with scenarios {
   with_console(() => {
     ran = run_piped(["re van", "blue van", "red suv"], line_2_file)
@@ -125,6 +143,25 @@ test "a body may take all that the longest purge leaves, and no more" with scena
     expect run_piped(lines, line_2_file.replace("white 900", "white 3601")) == refused(
       "line2.txt: the white van needs 2400 mL of base coat after a purge of 3601 mL, "
         + "but a full canister holds 6000 mL."
+    )
+  })
+}
+
+test "of the bodies that can't fit, only the first is reported, with one component" with scenarios {
+  file = as_lines([
+    "canister 8000 7000 2500",
+    "purge 300 200 100",
+    "color red",
+    "color blue",
+    "model van 1900 1300 450",
+    "model bus 1000 6900 2500",
+    "needs blue van 7800 1 1",
+  ])
+  with_console(() => {
+    write_file("p.txt", file)
+    expect run_command("--plant p.txt") == refused(
+      "p.txt: the red bus needs 6900 mL of clear coat after a purge of 200 mL, "
+        + "but a full canister holds 7000 mL."
     )
   })
 }
