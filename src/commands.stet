@@ -1,6 +1,6 @@
 // What the operator types. Case doesn't matter, and a color, a model or a choice may be cut short
 // as long as only one name begins that way.
-import ./paint { Amounts, Milliliters, max_milliliters }
+import ./paint { Amounts }
 import ./plant { Body, Plant }
 import ./shift { Action }
 
@@ -43,15 +43,9 @@ fn is_loss_entry(words: [Str], plant: Plant) -> Bool {
   not (begins_a_name(color, plant.colors) and begins_a_name(model, plant.model_names()))
 }
 
-fn parse_milliliters(word: Str) -> Milliliters? { word.parse_digits_max(10, max_milliliters) }
-
 fn parse_loss(words: [Str]) -> Amounts? {
   [_, base, clear, hardener] = words else return none
-  Amounts {
-    base: try parse_milliliters(base),
-    clear: try parse_milliliters(clear),
-    hardener: try parse_milliliters(hardener),
-  }
+  Amounts.parse(base, clear, hardener)
 }
 
 pub fn parse_command(line: Str, plant: Plant) -> Command {

@@ -15,6 +15,17 @@ pub data Amounts { base: Milliliters, clear: Milliliters, hardener: Milliliters 
 
 pub const nothing = Amounts { base: 0, clear: 0, hardener: 0 }
 
+fn parse_milliliters(word: Str) -> Milliliters? { word.parse_digits_max(10, max_milliliters) }
+
+// Returns none unless each word is only digits, and at most max_milliliters.
+pub fn Amounts.parse(base: Str, clear: Str, hardener: Str) -> Amounts? {
+  Amounts {
+    base: try parse_milliliters(base),
+    clear: try parse_milliliters(clear),
+    hardener: try parse_milliliters(hardener),
+  }
+}
+
 pub fn Amounts.amount(self, component: Component) -> Milliliters {
   // Every proof about amounts goes through here, so these tie each one to its own figure.
   claim if component == :base { result == @base }

@@ -1,6 +1,6 @@
 // Reads one line of a plant file, by the rules that don't depend on the other lines.
 import ./commands { Keyword }
-import ./paint { Amounts, Milliliters, max_milliliters }
+import ./paint { Amounts, max_milliliters }
 import ./plant { Model, Needs, Source }
 
 const max_name_size = 20
@@ -54,17 +54,9 @@ fn parse_target(word: Str) -> Text {
   parse_color(word)
 }
 
-fn parse_milliliters(word: Str) -> Milliliters {
-  word.parse_digits_max(10, max_milliliters)
-    else fail Fault { reason: "an amount is a whole number of mL from 0 to {max_milliliters}." }
-}
-
 fn parse_amounts(base: Str, clear: Str, hardener: Str) -> Amounts {
-  Amounts {
-    base: parse_milliliters(base),
-    clear: parse_milliliters(clear),
-    hardener: parse_milliliters(hardener),
-  }
+  Amounts.parse(base, clear, hardener)
+    else fail Fault { reason: "an amount is a whole number of mL from 0 to {max_milliliters}." }
 }
 
 fn parse_needs(base: Str, clear: Str, hardener: Str) -> Needs {
