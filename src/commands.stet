@@ -16,6 +16,21 @@ pub type Command = arrival(Body) | loss(Amounts) | keyword(Keyword) | blank
 // A line at the prompt that follows the advice.
 pub type Choice = paint(Action) | cancel
 
+const choices: List<Choice> = [:paint(:extend), :paint(:new), :cancel]
+
+fn Choice.word(self) -> Str {
+  match self {
+    :paint(action) => action.name
+    :cancel => "cancel"
+  }
+}
+
+pub const choice_words: List<Text> = choices.map(choice => "{choice.word()}")
+
+// The choices as a sentence lists them, with "or" before the last.
+pub const choice_list =
+  "{choice_words[..choices.size - 1].join(", ")} or {choice_words[choices.size - 1]}"
+
 // A line that can't be understood.
 pub type Mistake { pub message: Text }
 
@@ -97,9 +112,6 @@ pub fn parse_choice(line: Str, advised: Action) -> Choice {
 
   typed = line.trim().lower_ascii()
   if typed.is_empty() { return :paint(advised) }
-  if "extend".starts_with(typed) { return :paint(:extend) }
-  if "new".starts_with(typed) { return :paint(:new) }
-  if "cancel".starts_with(typed) { return :cancel }
-
-  fail Mistake { message: "This body is still waiting. Type extend, new or cancel." }
+  choices.first_where(choice => choice.word().starts_with(typed))
+    else fail Mistake { message: "This body is still waiting. Type {choice_list}." }
 }

@@ -1,6 +1,6 @@
 // What Tab completes, and what is suggested as the operator types.
 import extra/term_ui { Completions }
-import ./commands { Keyword, begins_a_name, loss_word }
+import ./commands { Keyword, begins_a_name, choice_words, loss_word }
 import ./plant { Plant }
 
 const spaces = ascii_set(" \t\n")
@@ -32,7 +32,7 @@ pub fn complete_command(before_cursor: Str, plant: Plant) -> Completions {
 }
 
 pub fn complete_choice(before_cursor: Str) -> Completions {
-  term_ui.completions(before_cursor.lower_ascii(), spaces, ["extend", "new", "cancel"])
+  term_ui.completions(before_cursor.lower_ascii(), spaces, choice_words)
 }
 
 // Returns each way to cut a name short that can't mean another.

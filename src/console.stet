@@ -121,7 +121,7 @@ fn choose_action(edit operator: Operator, shift: Shift, body: Body) -> Action? {
       (old operator).is_clean_pipe() and not commands.parse_choice failed _ and cancellations() == 0
     }
 
-    :text(line) = operator.ask("extend, new or cancel [{advised.name}]>", complete_choice) else {
+    :text(line) = operator.ask(report.choice_question(advised), complete_choice) else {
       operator.note_mistake(report.left_waiting(body))
       return none
     }

@@ -1,9 +1,10 @@
 // What the console says. No text here ends with a line break.
 import unicode
 import ./block { Block }
+import ./commands { choice_list }
 import ./paint { Amounts, Component }
 import ./plant { Body, Plant }
-import ./shift { Shift }
+import ./shift { Action, Shift }
 
 fn amounts(milliliters: fn(Component) -> i128) -> Text {
   Component.all.map(component => "{component.label} {milliliters(component)} mL").join(", ")
@@ -48,6 +49,8 @@ pub fn advice(shift: Shift, body: Body) -> Text {
 
   "Advice for the {name(body)}: {action}, as {reason(shift, body)}"
 }
+
+pub fn choice_question(advised: Action) -> Text { "{choice_list} [{advised.name}]>" }
 
 pub fn cannot_extend(shift: Shift, body: Body) -> Text { "Can't extend, as {reason(shift, body)}" }
 
@@ -142,7 +145,7 @@ pub fn help(plant: Plant) -> Text {
   )
   """
     Type each body's color and model, such as {plant.example()}. Then press Enter to take
-    the advice, or type extend, new or cancel. Between bodies, summary shows the
+    the advice, or type {choice_list}. Between bodies, summary shows the
     shift so far, and end shows it and quits.
     After a test spray, a touch-up or a leak, type lost and the mL of base coat,
     clear coat and hardener, such as lost 200 0 50, to take them off the canister.
