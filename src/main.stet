@@ -42,7 +42,7 @@ fn load_plant(file: cli.File) -> Plant? {
     }
 
     for reason in reasons {
-      Log.line("canister: {system.unquoted_line("{file.text()}: {reason}")}")
+      Log.line(report.error_line(system.unquoted_line("{file.text()}: {reason}")))
     }
 
     none
@@ -65,13 +65,14 @@ fn run_shift(edit operator: Operator, take plant: Plant) -> u8 {
   // Every summary goes by this plant's figures.
   claim before report.summary(summarized) { identical(summarized.plant, old plant) }
 
-  // A piped run only succeeds if it lost no body.
+  // A piped run only succeeds if every line was understood, every body was painted or canceled, and
+  // every loss was taken.
   claim if result == 0 and not operator.is_at_terminal { console.is_nothing_missed() }
 
   var shift = Shift.new(plant), exit_code: u8 = 0
   operator.begin()
   console.run(edit operator, edit shift) catch e {
-    if not tasks.is_canceled() { operator.report("{e}") }
+    if not tasks.is_canceled() { operator.print_error("{e}") }
     exit_code = 1
   }
 
@@ -83,14 +84,14 @@ fn run_shift(edit operator: Operator, take plant: Plant) -> u8 {
 }
 
 fn main() -> u8 {
-  options = cli.read<Options>("canister") catch e { return cli.report(e) }
+  options = cli.read<Options>(report.program_name) catch e { return cli.report(e) }
   figures = if options.plant is some(file) {
     load_plant(file) else return 2
   } else {
     Plant.built_in()
   }
 
-  var operator = Operator.new() catch e { return io.report(2, "canister: {e}") }
+  var operator = Operator.new() catch e { return io.report(2, report.error_line("{e}")) }
 
   // The editor gives the keyboard back just before the summary, which a Ctrl-\ then mustn't stop.
   var signals: List<SignalKind> = [:int, :term, :hup]

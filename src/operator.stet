@@ -7,6 +7,7 @@ import extra/prompt { LineResult }
 import extra/term_ui { Completions }
 import ./editor { is_stray_enter }
 import ./keyboard { Keyboard, Keys }
+import ./report
 import ./screen { Backlog, Screen }
 
 pub type Operator {
@@ -72,8 +73,8 @@ pub fn Operator.tell(edit self, text: Str) {
 }
 
 // Prints a line to standard error.
-pub fn Operator.report(edit self, problem: LogLine) {
-  line = @as_line("canister: {problem}", :error)
+pub fn Operator.print_error(edit self, problem: LogLine) {
+  line = @as_line("{report.error_line(problem)}", :error)
   with Screen = edit @backlog {
     Screen.write_error(line)
     _ = screen.catch_up()
@@ -101,7 +102,7 @@ pub fn Operator.note_mistake(edit self, description: Str) {
   claim not @is_clean_pipe()
 
   if @is_at_terminal { return }
-  @report(system.unquoted_line(description))
+  @print_error(system.unquoted_line(description))
   @has_piped_mistake = true
 }
 

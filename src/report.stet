@@ -1,4 +1,5 @@
 // What the console says. No text here ends with a line break.
+import system
 import unicode
 import ./block { Block }
 import ./commands { choice_list }
@@ -6,11 +7,18 @@ import ./paint { Amounts, Component }
 import ./plant { Body, Plant }
 import ./shift { Action, Shift }
 
-fn amounts(milliliters: fn(Component) -> i128) -> Text {
+pub const program_name = "canister"
+
+// Every line for standard error begins with the program's name.
+pub fn error_line(problem: LogLine) -> LogLine { "{system.unquoted_line(program_name)}: {problem}" }
+
+// Lists what the function gives for each component, for a level or a total that's worked out.
+fn list_by_component(milliliters: fn(Component) -> i128) -> Text {
   Component.all.map(component => "{component.label} {milliliters(component)} mL").join(", ")
 }
 
-fn figures(given: Amounts) -> Text { amounts(component => given.amount(component)) }
+// The same list, for amounts that are already known.
+fn list_amounts(given: Amounts) -> Text { list_by_component(component => given.amount(component)) }
 
 fn name(body: Body) -> Text { "{body.color} {body.model}" }
 
@@ -55,12 +63,14 @@ pub fn choice_question(advised: Action) -> Text { "{choice_list} [{advised.name}
 pub fn cannot_extend(shift: Shift, body: Body) -> Text { "Can't extend, as {reason(shift, body)}" }
 
 pub fn override_question(shift: Shift, body: Body) -> Text {
-  "A new block purges {figures(shift.next_purge(body))}.\nOverride the advice?"
+  "A new block purges {list_amounts(shift.next_purge(body))}.\nOverride the advice?"
 }
 
 pub const end_question = "End the shift?"
 
-fn levels(block: Block) -> Text { "Canister: {amounts(component => block.left(component))}." }
+fn levels(block: Block) -> Text {
+  "Canister: {list_by_component(component => block.left(component))}."
+}
 
 // Describes the shift just after this body was painted.
 pub fn painted(shift: Shift, body: Body) -> Text {
@@ -81,7 +91,7 @@ pub fn left_waiting(body: Body) -> Text { "the input ended while the {name(body)
 pub fn lost(shift: Shift, loss: Amounts) -> Text {
   proved require not shift.blocks.is_empty()
 
-  "Lost: {figures(loss)}.\n{levels(open_block(shift))}"
+  "Lost: {list_amounts(loss)}.\n{levels(open_block(shift))}"
 }
 
 // This is a single line, since a pipe's mistakes get one each.
@@ -109,11 +119,11 @@ pub fn summary(shift: Shift) -> Text {
     Bodies: {shift.body_count()}
     Blocks: {shift.blocks.size}
     Purges: {shift.purges()}
-    Paint used: {amounts(component => shift.used(component))}.
-    Of that, purged: {amounts(component => shift.purged(component))}.
+    Paint used: {list_by_component(component => shift.used(component))}.
+    Of that, purged: {list_by_component(component => shift.purged(component))}.
     """
   if Component.all.any(component => shift.lost(component) > 0) {
-    text += "\nLost besides: {amounts(component => shift.lost(component))}."
+    text += "\nLost besides: {list_by_component(component => shift.lost(component))}."
   }
 
   text
@@ -150,7 +160,7 @@ pub fn help(plant: Plant) -> Text {
     After a test spray, a touch-up or a leak, type lost and the mL of base coat,
     clear coat and hardener, such as lost 200 0 50, to take them off the canister.
     Colors: {plant.colors.join(", ")}.{models}{needs}
-    Full canister: {figures(plant.capacity)}.
-    Purge: {figures(plant.purge)}.{changes}
+    Full canister: {list_amounts(plant.capacity)}.
+    Purge: {list_amounts(plant.purge)}.{changes}
     """
 }
