@@ -1,6 +1,7 @@
 // The keys on their way to the line editor.
 import screen_io { ScreenIo }
 import tasks
+import ./early_enter { Stopwatch }
 import ./screen { Screen }
 
 // Ctrl-R and Ctrl-S would start a search of the suggestions, which swallows what's typed next.
@@ -10,7 +11,7 @@ const search_keys = ascii_set("\u{12}\u{13}")
 const escape_pause = 100ms
 const escape: u8 = 0x1b
 
-type Stroke = key(u8) | pause(Duration)
+type Stroke = key(u8, typed_at: MonotonicTime) | pause(Duration)
 
 // A provider that waits can't keep any state, so Watch keeps its own behind this port.
 pub port Keys {
@@ -21,23 +22,12 @@ pub port Keys {
   save(typed: [u8])
   next_saved() -> Stroke?
   drop_saved()
-
-  // These time an answer, from when the terminal took its question to when its last key was typed.
-  begin_question()
-  note_drawn()
-  note_typed()
-  time_to_answer() -> Duration
 }
 
 // A none is the end of some bytes that had an Esc among them.
 data Saved { byte: u8?, typed_at: MonotonicTime }
 
-pub shared type Keyboard {
-  pub readonly is_gone: Bool = false,
-  saved: Deque<Saved> = Deque(),
-  question_taken_at: MonotonicTime? = none,
-  last_key_at: MonotonicTime? = none,
-}
+pub shared type Keyboard { pub readonly is_gone: Bool = false, saved: Deque<Saved> = Deque() }
 
 pub fn Keyboard.new() -> Keyboard { Keyboard {} }
 
@@ -52,30 +42,13 @@ pub Keyboard is Keys {
 
   fn next_saved(edit self) -> Stroke? {
     Saved { byte, typed_at } = try @saved.pop_front()
-    if byte is some(key) {
-      @last_key_at = typed_at
-      return :key(key)
-    }
+    if byte is some(key) { return :key(key, typed_at) }
 
     next_at = @saved.first()?.typed_at else Clock.monotonic()
     :pause(min(next_at - typed_at, escape_pause))
   }
 
   fn drop_saved(edit self) { @saved = Deque() }
-
-  fn begin_question(edit self) { @question_taken_at = none }
-
-  fn note_drawn(edit self) {
-    @question_taken_at = @question_taken_at else Clock.monotonic()
-  }
-
-  fn note_typed(edit self) { @last_key_at = Clock.monotonic() }
-
-  // An answer that came before its question took no time.
-  fn time_to_answer(self) -> Duration {
-    (some(asked_at), some(answered_at)) = (@question_taken_at, @last_key_at) else return 0s
-    max(answered_at - asked_at, 0s)
-  }
 }
 
 fn save_keys() {
@@ -105,13 +78,16 @@ pub fn wait_for_screen() {
 fn read_in_order(max_bytes: Size) -> ScreenIo.read {
   while Keys.next_saved() is some(stroke) {
     match stroke {
-      :key(byte) => return :bytes([byte])
+      :key(byte, typed_at) => {
+        Stopwatch.note_key(typed_at)
+        return :bytes([byte])
+      }
       :pause(length) => if tasks.sleep(length) is not :woke { return :canceled }
     }
   }
 
   input = ScreenIo.read(max_bytes)
-  Keys.note_typed()
+  Stopwatch.note_key(Clock.monotonic())
   input
 }
 
@@ -142,7 +118,7 @@ pub Watch is ScreenIo {
   fn draw(self, text: Str) -> ScreenIo.draw {
     drawn = ScreenIo.draw(text)
     wait_for_screen()
-    Keys.note_drawn()
+    Stopwatch.note_drawn()
     drawn
   }
 

@@ -5,7 +5,8 @@ import terminal
 import unix { InputMode, Stream }
 import extra/prompt { LineResult }
 import extra/term_ui { Completions }
-import ./editor { is_stray_enter }
+import ./early_enter
+import ./editor
 import ./keyboard { Keyboard, Keys }
 import ./report
 import ./screen { Backlog, Screen }
@@ -117,20 +118,21 @@ pub fn Operator.reject_line(edit self, explanation: Str) {
 // Reads a line that the operator ended with Enter. Returns none at the end of input, and drops
 // anything that was half typed by then.
 fn Operator.read_entered_line(edit self) -> List<u8>? {
-  asked_at = Clock.monotonic()
-  loop {
-    start = @input.position()
-    line = try @input.read_line()
-    has_line_break = @input.position() - start > line.size
-    if not has_line_break { return none }
-    if not is_stray_enter(line, Clock.monotonic() - asked_at) { return line }
-  }
+  start = @input.position()
+  line = try @input.read_line()
+  has_line_break = @input.position() - start > line.size
+  if has_line_break { line } else { none }
 }
 
 // Prints the question as a line, and reads a line. Returns none at the end of input.
 fn Operator.ask_plainly(edit self, question: Str) -> Text? {
   @tell(question)
-  line = try if @is_at_terminal { @read_entered_line() } else { @input.read_line() }
+  line = try if @is_at_terminal {
+    early_enter.skip_on_plain_lines(() => @read_entered_line())
+  } else {
+    @input.read_line()
+  }
+
   @plain_lines_read += 1
   line.utf8_lossy()
 }
