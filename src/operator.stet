@@ -7,9 +7,10 @@ import extra/prompt { LineResult }
 import extra/term_ui { Completions }
 import ./early_enter
 import ./editor
-import ./keyboard { Keyboard, Keys }
+import ./keyboard { Connection, Hangup }
 import ./report
 import ./screen { Backlog, Screen }
+import ./type_ahead { SavedKeys, TypeAhead }
 
 pub type Operator {
   input: io.Reader,
@@ -17,7 +18,8 @@ pub type Operator {
   pub readonly has_editor: Bool,
   usual_mode: InputMode? = none,  // It's set while the console holds the keyboard.
   backlog: Backlog,
-  keyboard: Keyboard = Keyboard.new(),
+  saved_keys: SavedKeys = SavedKeys.new(),
+  connection: Connection = Connection.new(),
   is_redirected: Bool,  // The operator is at a terminal, but standard output goes elsewhere.
   plain_lines_read: Int = 0,
   pub readonly has_piped_mistake: Bool = false,
@@ -67,9 +69,9 @@ pub fn Operator.tell(edit self, text: Str) {
   if not @is_at_terminal { return Console.print(text) }
 
   line = @as_line(text, if @is_redirected { :error } else { :output })
-  with Screen = edit @backlog, Keys = edit @keyboard {
+  with Screen = edit @backlog, TypeAhead = edit @saved_keys {
     if @is_redirected { Screen.write_error(line) } else { Screen.write_output(line) }
-    if @has_editor { keyboard.wait_for_screen() } else { _ = screen.catch_up() }
+    if @has_editor { type_ahead.catch_up_saving_keys() } else { _ = screen.catch_up() }
   }
 }
 
@@ -148,7 +150,7 @@ pub fn Operator.ask(
 
   if @has_editor {
     {
-      with Screen = edit @backlog, Keys = edit @keyboard {
+      with Screen = edit @backlog, TypeAhead = edit @saved_keys, Hangup = edit @connection {
         return editor.ask(question, complete, suggestions)
       }
     } catch terminal.NoTerminal(_) {
@@ -161,7 +163,7 @@ pub fn Operator.ask(
 }
 
 // After an answer of :eof, returns true if that was only a key, so that more can be asked.
-pub fn Operator.is_still_there(self) -> Bool { @has_editor and not @keyboard.is_gone }
+pub fn Operator.is_still_there(self) -> Bool { @has_editor and not @connection.is_gone }
 
 // True if the operator has said yes, in the line editor or as the latest plain line.
 spec fn said_yes() -> Bool {
@@ -190,7 +192,9 @@ pub fn Operator.confirm(edit self, question: Str) -> Bool {
   claim before prompt.confirm(_, default) { default == false }
 
   if @has_editor {
-    with Screen = edit @backlog, Keys = edit @keyboard { return editor.confirm(question) }
+    with Screen = edit @backlog, TypeAhead = edit @saved_keys, Hangup = edit @connection {
+      return editor.confirm(question)
+    }
   }
 
   loop {
