@@ -1,13 +1,13 @@
 // The line editor, which asks questions with the prompt library.
 import screen_io { ScreenIo }
 import terminal
-import unix { Stderr }
+import unix { InputMode, Stderr }
 import extra/prompt { LineResult }
 import extra/term_ui { Completions }
 import ./early_enter { AnswerTimes, Stopwatch }
-import ./keyboard
-import ./screen { DrawnErrors, DrawnOutput }
-import ./type_ahead
+import ./keyboard { Connection, Hangup }
+import ./screen { DrawnErrors, DrawnOutput, Outlet }
+import ./type_ahead { SavedKeys, TypeAhead }
 
 // The terminal as the prompt library is given it. A provider that waits can't keep any state, so
 // this one's is behind the ports Hangup, Stopwatch and TypeAhead.
@@ -28,18 +28,58 @@ EditorTerminal is ScreenIo {
   forward size, palette, is_full_screen, hold, release, write, wait_for_resize
 }
 
-pub fn ask(question: Str, complete: fn(Str) -> Completions, suggestions: [Text]) -> LineResult {
+pub type Editor {
+  pub readonly shown_on: Outlet,
+  pub readonly connection: Connection = Connection.new(),
+  saved_keys: SavedKeys = SavedKeys.new(),
+  usual_mode: InputMode? = none,  // It's set while the editor holds the keyboard.
+}
+
+pub fn Editor.new(shown_on: Outlet) -> Editor { Editor { shown_on } }
+
+// Between its prompts, the library would leave the terminal in its usual mode. There Ctrl-C is a
+// signal, and Backspace only sees what was typed since the last prompt. So the keys are kept raw
+// for the whole conversation, and each waits its turn.
+pub fn Editor.hold_keyboard(edit self) {
+  if Terminal.set_input_mode(:raw) is :done(found) { @usual_mode = found }
+}
+
+pub fn Editor.release_keyboard(edit self) {
+  if @usual_mode.take() is some(mode) { _ = Terminal.set_input_mode(mode) }
+}
+
+pub fn Editor.is_holding_keyboard(self) -> Bool { @usual_mode is not none }
+
+pub fn Editor.tell(edit self, text: Str) {
+  screen.queue_line(@shown_on, text, is_raw: @is_holding_keyboard())
+  with TypeAhead = edit @saved_keys { type_ahead.catch_up_saving_keys() }
+}
+
+pub fn Editor.ask(
+  edit self,
+  question: Str,
+  complete: fn(Str) -> Completions,
+  suggestions: [Text],
+) -> LineResult {
   var input = prompt.Input.new("{question} ", suggestions)
   input.show_suggestions = true
-  with Stdout = DrawnOutput {}, Stderr = DrawnErrors {}, Stopwatch = AnswerTimes.new() {
+  with Stdout = DrawnOutput {},
+      Stderr = DrawnErrors {},
+      Stopwatch = AnswerTimes.new(),
+      TypeAhead = edit @saved_keys,
+      Hangup = edit @connection {
     terminal.prompt(io => with ScreenIo = io, ScreenIo = EditorTerminal {} {
       early_enter.skip_in_editor(edit input, complete)
     })
   }
 }
 
-pub fn confirm(question: Str) -> Bool {
-  with Stdout = DrawnOutput {}, Stderr = DrawnErrors {}, Stopwatch = AnswerTimes.new() {
+pub fn Editor.confirm(edit self, question: Str) -> Bool {
+  with Stdout = DrawnOutput {},
+      Stderr = DrawnErrors {},
+      Stopwatch = AnswerTimes.new(),
+      TypeAhead = edit @saved_keys,
+      Hangup = edit @connection {
     terminal.prompt(io => with ScreenIo = io, ScreenIo = EditorTerminal {} {
       prompt.confirm(question, false) catch screen_io.Interrupted(_) { false }
     })

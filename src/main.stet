@@ -67,7 +67,7 @@ fn run_shift(edit operator: Operator, take plant: Plant) -> u8 {
 
   // A piped run only succeeds if every line was understood, every body was painted or canceled, and
   // every loss was taken.
-  claim if result == 0 and not operator.is_at_terminal { console.is_nothing_missed() }
+  claim if result == 0 and (old operator).is_piped() { console.is_nothing_missed() }
 
   var shift = Shift.new(plant), exit_code: u8 = 0
   operator.begin()
@@ -80,7 +80,7 @@ fn run_shift(edit operator: Operator, take plant: Plant) -> u8 {
 
   // Nothing is saved, so the summary is printed however the shift ended.
   Console.print(report.summary(shift))
-  if operator.has_piped_mistake { 1 } else { exit_code }
+  if operator.has_piped_mistake() { 1 } else { exit_code }
 }
 
 fn main() -> u8 {
@@ -95,7 +95,7 @@ fn main() -> u8 {
 
   // The editor gives the keyboard back just before the summary, which a Ctrl-\ then mustn't stop.
   var signals: List<SignalKind> = [:int, :term, :hup]
-  if operator.has_editor { signals.push(:quit) }
+  if operator.has_editor() { signals.push(:quit) }
 
   (exit_code, received) = sockets.until_signal(signals, 5s, () => run_shift(edit operator, figures))
   if received is some(signal) { Signals.exit_with_signal(signal) }

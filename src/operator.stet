@@ -1,29 +1,18 @@
 // Talks with the operator: with a line editor at a terminal, and otherwise by plain lines.
 import io
-import system
 import terminal
-import unix { InputMode, Stream }
 import extra/prompt { LineResult }
 import extra/term_ui { Completions }
-import ./early_enter
-import ./editor
-import ./keyboard { Connection, Hangup }
+import ./editor { Editor }
+import ./pipe { Pipe }
+import ./plain_terminal
 import ./report
-import ./screen { Backlog, Screen }
-import ./type_ahead { SavedKeys, TypeAhead }
+import ./screen { Backlog, Outlet, Screen }
 
-pub type Operator {
-  input: io.Reader,
-  pub readonly is_at_terminal: Bool,
-  pub readonly has_editor: Bool,
-  usual_mode: InputMode? = none,  // It's set while the console holds the keyboard.
-  backlog: Backlog,
-  saved_keys: SavedKeys = SavedKeys.new(),
-  connection: Connection = Connection.new(),
-  is_redirected: Bool,  // The operator is at a terminal, but standard output goes elsewhere.
-  plain_lines_read: Int = 0,
-  pub readonly has_piped_mistake: Bool = false,
-}
+// The only change of mode is from the line editor to a plain terminal, in `ask`.
+type Mode = pipe(Pipe) | plain_terminal(shown_on: Outlet) | line_editor(Editor)
+
+pub type Operator { mode: Mode, input: io.Reader, backlog: Backlog }
 
 pub type NoScreen {}
 
@@ -33,80 +22,76 @@ pub NoScreen is Shown {
   }
 }
 
-pub fn Operator.new() -> Operator {
-  is_at_terminal = Terminal.is_terminal(:input)
-  is_redirected = is_at_terminal and not Terminal.is_terminal(:output)
-  if is_redirected and not Terminal.is_terminal(:error) { fail NoScreen {} }
+// At a terminal, the conversation stays on the screen even if standard output goes elsewhere.
+fn find_screen() -> Outlet {
+  if Terminal.is_terminal(:output) { return :output }
+  if Terminal.is_terminal(:error) { return :error }
+  fail NoScreen {}
+}
 
-  Operator {
-    input: io.stdin(),
-    is_at_terminal,
-    has_editor: is_at_terminal and Env.get("TERM") != "dumb",
-    backlog: Backlog.new(),
-    is_redirected,
+fn find_mode() -> Mode {
+  if not Terminal.is_terminal(:input) { return :pipe(Pipe.new()) }
+
+  shown_on = find_screen()
+  if Env.get("TERM") == "dumb" {
+    :plain_terminal(shown_on)
+  } else {
+    :line_editor(Editor.new(shown_on))
   }
 }
 
-// Between its prompts, the line editor would leave the terminal in its usual mode. There Ctrl-C is
-// a signal, and Backspace only sees what was typed since the last prompt. So the keys are kept raw
-// for the whole conversation, and each waits its turn for the editor.
+pub fn Operator.new() -> Operator {
+  Operator { mode: find_mode(), input: io.stdin(), backlog: Backlog.new() }
+}
+
+pub fn Operator.has_editor(self) -> Bool { @mode is :line_editor(_) }
+
+pub fn Operator.has_piped_mistake(self) -> Bool { @mode is :pipe(pipe) and pipe.has_mistake }
+
+pub spec fn Operator.is_piped(self) -> Bool { @mode is :pipe(_) }
+
+// True if the input is piped, and no mistake has been noted in it.
+pub spec fn Operator.is_clean_pipe(self) -> Bool { @mode is :pipe(pipe) and not pipe.has_mistake }
+
 pub fn Operator.begin(edit self) {
-  if @has_editor and Terminal.set_input_mode(:raw) is :done(found) { @usual_mode = found }
-}
-
-fn Operator.release_keyboard(edit self) {
-  if @usual_mode.take() is some(mode) { _ = Terminal.set_input_mode(mode) }
-}
-
-// Adds a line break. A raw terminal doesn't return to the margin by itself.
-fn Operator.as_line(self, text: Str, stream: Stream) -> Text {
-  is_raw = @usual_mode is not none and Terminal.is_terminal(stream)
-  if is_raw { "{text}\n".replace("\n", "\r\n") } else { "{text}\n" }
+  if edit @mode is :line_editor(editor) { editor.hold_keyboard() }
 }
 
 // Prints a line of the conversation, where the operator will see it.
 pub fn Operator.tell(edit self, text: Str) {
-  if not @is_at_terminal { return Console.print(text) }
-
-  line = @as_line(text, if @is_redirected { :error } else { :output })
-  with Screen = edit @backlog, TypeAhead = edit @saved_keys {
-    if @is_redirected { Screen.write_error(line) } else { Screen.write_output(line) }
-    if @has_editor { type_ahead.catch_up_saving_keys() } else { _ = screen.catch_up() }
+  match edit @mode {
+    :pipe(_) => Console.print(text)
+    :plain_terminal(shown_on) => with Screen = edit @backlog { plain_terminal.tell(shown_on, text) }
+    :line_editor(editor) => with Screen = edit @backlog { editor.tell(text) }
   }
 }
 
 // Prints a line to standard error.
 pub fn Operator.print_error(edit self, problem: LogLine) {
-  line = @as_line("{report.error_line(problem)}", :error)
-  with Screen = edit @backlog {
-    Screen.write_error(line)
-    _ = screen.catch_up()
-  }
+  is_raw = @mode is :line_editor(editor) and editor.is_holding_keyboard()
+  with Screen = edit @backlog { screen.print_error(report.error_line(problem), is_raw) }
 }
 
 // Ends the conversation, so that the summary can be printed.
 pub fn Operator.finish(edit self) {
   is_whole = with Screen = edit @backlog {
-    if @has_editor { screen.stop_marking_pastes() }
+    if @mode is :line_editor(_) { screen.stop_marking_pastes() }
     screen.catch_up()
   }
 
-  @release_keyboard()
+  if edit @mode is :line_editor(editor) { editor.release_keyboard() }
 
   // A signal has cut the screen's text short, perhaps in the middle of a line.
   if not is_whole and Terminal.is_terminal(:output) { Console.print("") }
 }
 
-// True if the input is piped, and no mistake has been noted in it.
-pub spec fn Operator.is_clean_pipe(self) -> Bool { not @is_at_terminal and not @has_piped_mistake }
-
-// A person can put a mistake right, but a pipe can't, so there it's reported and fails the run.
+// Only a pipe's mistakes count.
 pub fn Operator.note_mistake(edit self, description: Str) {
   claim not @is_clean_pipe()
 
-  if @is_at_terminal { return }
-  @print_error(system.unquoted_line(description))
-  @has_piped_mistake = true
+  if edit @mode is :pipe(pipe) {
+    with Screen = edit @backlog { pipe.note_mistake(description) }
+  }
 }
 
 // Says why the latest line wasn't understood.
@@ -114,28 +99,20 @@ pub fn Operator.reject_line(edit self, explanation: Str) {
   claim not @is_clean_pipe()
 
   @tell(explanation)
-  @note_mistake("line {@plain_lines_read}: {explanation}")
-}
-
-// Reads a line that the operator ended with Enter. Returns none at the end of input, and drops
-// anything that was half typed by then.
-fn Operator.read_entered_line(edit self) -> List<u8>? {
-  start = @input.position()
-  line = try @input.read_line()
-  has_line_break = @input.position() - start > line.size
-  if has_line_break { line } else { none }
+  if edit @mode is :pipe(pipe) {
+    with Screen = edit @backlog { pipe.reject_line(explanation) }
+  }
 }
 
 // Prints the question as a line, and reads a line. Returns none at the end of input.
 fn Operator.ask_plainly(edit self, question: Str) -> Text? {
   @tell(question)
-  line = try if @is_at_terminal {
-    early_enter.skip_on_plain_lines(() => @read_entered_line())
+  line = try if edit @mode is :pipe(pipe) {
+    pipe.read_line(edit @input)
   } else {
-    @input.read_line()
+    plain_terminal.read_line(edit @input)
   }
 
-  @plain_lines_read += 1
   line.utf8_lossy()
 }
 
@@ -148,14 +125,14 @@ pub fn Operator.ask(
 ) -> LineResult {
   claim @is_clean_pipe() == (old self).is_clean_pipe()
 
-  if @has_editor {
+  if edit @mode is :line_editor(editor) {
     {
-      with Screen = edit @backlog, TypeAhead = edit @saved_keys, Hangup = edit @connection {
-        return editor.ask(question, complete, suggestions)
-      }
+      with Screen = edit @backlog { return editor.ask(question, complete, suggestions) }
     } catch terminal.NoTerminal(_) {
-      @has_editor = false
-      @release_keyboard()
+      // The library won't start without a terminal to read and draw on, as after a hangup. Plain
+      // lines need none, so the shift goes on until its input ends or can't be read.
+      editor.release_keyboard()
+      @mode = :plain_terminal(editor.shown_on)
     }
   }
 
@@ -163,7 +140,9 @@ pub fn Operator.ask(
 }
 
 // After an answer of :eof, returns true if that was only a key, so that more can be asked.
-pub fn Operator.is_still_there(self) -> Bool { @has_editor and not @connection.is_gone }
+pub fn Operator.is_still_there(self) -> Bool {
+  @mode is :line_editor(editor) and not editor.connection.is_gone
+}
 
 // True if the operator has said yes, in the line editor or as the latest plain line.
 spec fn said_yes() -> Bool {
@@ -191,10 +170,8 @@ pub fn Operator.confirm(edit self, question: Str) -> Bool {
   // At a terminal, Enter alone is a no.
   claim before prompt.confirm(_, default) { default == false }
 
-  if @has_editor {
-    with Screen = edit @backlog, TypeAhead = edit @saved_keys, Hangup = edit @connection {
-      return editor.confirm(question)
-    }
+  if edit @mode is :line_editor(editor) {
+    with Screen = edit @backlog { return editor.confirm(question) }
   }
 
   loop {

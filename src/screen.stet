@@ -3,7 +3,7 @@
 // catch_up waits for it in a way that a signal can end.
 import exec { Exec }
 import net { ConnId, Net }
-import unix { Stderr }
+import unix { Stderr, Stream }
 
 pub port Screen {
   write_output(bytes: [u8])
@@ -75,6 +75,26 @@ pub fn catch_up() -> Bool {
   }
 
   true
+}
+
+// A raw terminal doesn't return to the margin by itself.
+fn as_line(text: Str, stream: Stream, is_raw: Bool) -> Text {
+  needs_returns = is_raw and Terminal.is_terminal(stream)
+  if needs_returns { "{text}\n".replace("\n", "\r\n") } else { "{text}\n" }
+}
+
+// A stream that the conversation can be shown on.
+pub type Outlet = Stream where it != :input
+
+pub fn queue_line(outlet: Outlet, text: Str, is_raw: Bool = false) {
+  line = as_line(text, outlet, is_raw)
+  if outlet == :error { Screen.write_error(line) } else { Screen.write_output(line) }
+}
+
+// Writes a line to standard error, and waits until it has been taken or a signal comes.
+pub fn print_error(line: LogLine, is_raw: Bool = false) {
+  Screen.write_error(as_line("{line}", :error, is_raw))
+  _ = catch_up()
 }
 
 // The prompt library sends this after each question. A paste that came before the next one would
