@@ -55,6 +55,40 @@ pub fn Editor.tell(edit self, text: Str) {
   with TypeAhead = edit @saved_keys { type_ahead.catch_up_saving_keys() }
 }
 
+// A closure wouldn't get the providers that `put` sets up, so a question is passed to it as data.
+type Question = line(prompt.Input) | yes_or_no(Text)
+type Answer = line(LineResult) | yes | no
+
+fn Question.ask(edit self, complete: fn(Str) -> Completions) -> Answer {
+  match edit self {
+    :line(input) => :line(early_enter.skip_in_editor(edit input, complete))
+    :yes_or_no(text) => {
+      is_yes = prompt.confirm(text, false) catch screen_io.Interrupted(_) { false }
+      if is_yes { :yes } else { :no }
+    }
+  }
+}
+
+// Runs the prompt library, whose keys come from EditorTerminal, and whose drawing goes to the
+// Screen.
+fn Editor.put(
+  edit self,
+  take question: Question,
+  complete: fn(Str) -> Completions = term_ui.no_completions,
+) -> Answer {
+  claim if succeeds { (result is :line(_)) == (old question is :line(_)) }
+
+  with Stdout = DrawnOutput {},
+      Stderr = DrawnErrors {},
+      Stopwatch = AnswerTimes.new(),
+      TypeAhead = edit @saved_keys,
+      Hangup = edit @connection {
+    terminal.prompt(io => with ScreenIo = io, ScreenIo = EditorTerminal {} {
+      question.ask(complete)
+    })
+  }
+}
+
 pub fn Editor.ask(
   edit self,
   question: Str,
@@ -63,25 +97,8 @@ pub fn Editor.ask(
 ) -> LineResult {
   var input = prompt.Input.new("{question} ", suggestions)
   input.show_suggestions = true
-  with Stdout = DrawnOutput {},
-      Stderr = DrawnErrors {},
-      Stopwatch = AnswerTimes.new(),
-      TypeAhead = edit @saved_keys,
-      Hangup = edit @connection {
-    terminal.prompt(io => with ScreenIo = io, ScreenIo = EditorTerminal {} {
-      early_enter.skip_in_editor(edit input, complete)
-    })
-  }
+  :line(answer) = @put(:line(input), complete) else never
+  answer
 }
 
-pub fn Editor.confirm(edit self, question: Str) -> Bool {
-  with Stdout = DrawnOutput {},
-      Stderr = DrawnErrors {},
-      Stopwatch = AnswerTimes.new(),
-      TypeAhead = edit @saved_keys,
-      Hangup = edit @connection {
-    terminal.prompt(io => with ScreenIo = io, ScreenIo = EditorTerminal {} {
-      prompt.confirm(question, false) catch screen_io.Interrupted(_) { false }
-    })
-  }
-}
+pub fn Editor.confirm(edit self, question: Str) -> Bool { @put(:yes_or_no(question)) is :yes }
