@@ -96,6 +96,7 @@ fn choose_action(edit operator: Operator, shift: Shift, body: Body) -> Action? {
   }
 
   claim if fails { Operator.ask failed _ or Operator.confirm failed _ }
+  claim operator.is_piped() == (old operator).is_piped()
 
   // In a pipe, a choice that isn't understood is a mistake, and so is a body that's left waiting.
   claim if succeeds and operator.is_clean_pipe() {
@@ -174,6 +175,7 @@ fn handle_arrival(edit operator: Operator, edit shift: Shift, body: Body) {
 
   claim every component in Component.all { shift.lost(component) == (old shift).lost(component) }
   claim if fails { identical(shift, old shift) }
+  claim operator.is_piped() == (old operator).is_piped()
   claim if succeeds and operator.is_clean_pipe() {
     (old operator).is_clean_pipe() and is_nothing_missed()
   }
@@ -200,6 +202,7 @@ fn handle_loss(edit operator: Operator, edit shift: Shift, loss: Amounts) {
   }
 
   claim if operator.is_clean_pipe() { (old operator).is_clean_pipe() and is_nothing_missed() }
+  claim operator.is_piped() == (old operator).is_piped()
   claim Operator.ask never called and Operator.confirm never called
 
   if not shift.can_lose(loss) {
@@ -238,12 +241,14 @@ pub fn run(edit operator: Operator, edit shift: Shift) {
   claim is_as_chosen(shift) and identical(shift.plant, old shift.plant)
 
   claim if succeeds and operator.is_clean_pipe() { is_nothing_missed() }
+  claim operator.is_piped() == (old operator).is_piped()
 
   operator.tell("Type each body's color and model, or help, summary or end.")
   suggestions = body_suggestions(shift.plant)
   loop {
     invariant is_as_chosen(shift)
     invariant if operator.is_clean_pipe() { is_nothing_missed() }
+    invariant operator.is_piped() == (old operator).is_piped()
 
     answer = operator.ask("body>", typed => complete_command(typed, shift.plant), suggestions)
     line = match answer {

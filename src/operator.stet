@@ -13,6 +13,7 @@ import ./screen { Backlog, Outlet, Screen }
 type Mode = pipe(Pipe) | plain_terminal(shown_on: Outlet) | line_editor(Editor)
 
 pub type Operator { mode: Mode, input: io.Reader, backlog: Backlog }
+  claim every method { @is_piped() == (old self).is_piped() }
 
 pub type NoScreen {}
 
@@ -59,6 +60,8 @@ pub fn Operator.begin(edit self) {
 
 // Prints a line of the conversation, where the operator will see it.
 pub fn Operator.tell(edit self, text: Str) {
+  claim @is_clean_pipe() == (old self).is_clean_pipe()
+
   match edit @mode {
     :pipe(_) => Console.print(text)
     :plain_terminal(shown_on) => with Screen = edit @backlog { plain_terminal.tell(shown_on, text) }
