@@ -84,7 +84,7 @@ fn run_shift(edit operator: Operator, take plant: Plant) -> u8 {
 }
 
 fn main() -> u8 {
-  options = cli.read<Options>(report.program_name) catch e { return cli.report(e) }
+  options = cli.read<Options>("canister") catch e { return cli.report(e) }
   figures = if options.plant is some(file) {
     load_plant(file) else return 2
   } else {

@@ -1,5 +1,4 @@
 // What the console says. No text here ends with a line break.
-import system
 import unicode
 import ./block { Block }
 import ./commands { choice_list }
@@ -7,10 +6,8 @@ import ./paint { Amounts, Component }
 import ./plant { Body, Plant }
 import ./shift { Action, Shift }
 
-pub const program_name = "canister"
-
 // Every line for standard error begins with the program's name.
-pub fn error_line(problem: LogLine) -> LogLine { "{system.unquoted_line(program_name)}: {problem}" }
+pub fn error_line(problem: LogLine) -> LogLine { "canister: {problem}" }
 
 // Lists what the function gives for each component, for a level or a total that's worked out.
 fn list_by_component(milliliters: fn(Component) -> i128) -> Text {

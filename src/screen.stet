@@ -93,7 +93,7 @@ pub fn queue_line(outlet: Outlet, text: Str, is_raw: Bool = false) {
 
 // Writes a line to standard error, and waits until it has been taken or a signal comes.
 pub fn print_error(line: LogLine, is_raw: Bool = false) {
-  Screen.write_error(as_line("{line}", :error, is_raw))
+  Screen.write_error(as_line(line, :error, is_raw))
   _ = catch_up()
 }
 
