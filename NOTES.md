@@ -26,59 +26,64 @@ None.
     whatever the screen is doing.
 
 ## Other rules
-- `--plant FILE` replaces all the built-in figures, which are the made-up ones in src/plant.stet.
-- A body needs what the `needs` line for its color and model says, or else what its model does.
-- A new block takes the `change` from the open block's color to its own, or else the `change *` to
-  its own if the colors differ, or else the ordinary purge. A shift's first takes the ordinary one.
-- A bad plant file is refused before any input is read: with every bad line, or else with one reason.
-- A body that wouldn't fit is reported alone: the first in the file's order, with one component.
-- A `change *` that no color would take, or a model's figures that every color replaces, needn't fit.
-- In a plant file, an amount is only digits, and `#` starts a comment even inside a word. A comment
-  may be in any encoding, and a UTF-8 byte order mark at the start is ignored.
-- Every summary says how much of the paint used was purged. Once any paint has been lost, a last
-  line gives the shift's losses, which the other lines don't count. `lost 0 0 0` doesn't bring it.
-- Between bodies, `lost B C H` takes paint off the open block's canister, and asks nothing. The block
-  stays open, even with an empty canister. With no block open, it's refused.
-- A loss that's too large is told the level of each component that's short. The levels stay as they
-  were until the operator types a loss that fits.
-- A loss's amounts are only digits, from 0 to 1000000. Its form is checked before anything else.
-- A line that begins with the word `lost` is a loss, unless it has two words, which begin one of the
-  plant's colors and one of its models. Then it's read as a body.
+
+### Paint
 - A canister that runs short in one color gets a new block, a refill and a purge.
 - The shift's first fill costs a purge, and one of 0 mL counts, so there are as many purges as blocks.
-- Only the advice to extend can be overridden. Extending against the advice is refused.
 - Paint that's left in the canister at a change isn't counted as used.
-- One run is one shift. Nothing is saved, and a body that has been painted can't be taken back.
-- The summary is also printed when the input ends or the terminal goes away, when the input can't be
-  read (exit code 1), and at SIGINT, SIGTERM or SIGHUP. None of these asks first, and a body that's
-  still waiting for its choice isn't painted.
-- At a signal, text that the screen hasn't taken is dropped, and so are a pipe's mistakes that standard
-  error hasn't taken.
-- Case doesn't matter. A color, a model or a choice may be cut short if only one name begins that
-  way, but `summary`, `help`, `end` and `lost` have to be typed in full.
-- Names are listed in the plant's order. A whole name wins over a longer one that begins with it,
-  in Tab and suggestions too. So `red` and Tab gives `red`, and `red` never suggests `red-pearl`.
-- Suggestions and Up put `red` ahead of `red-pearl`, even after just `r`, and even if the file has it
-  later. Tab's lists, complaints and `help` keep the file's order.
-- Messages give `red sedan` as their example, or the first color and model if the plant has none.
+
+### Losses
+- A loss's amounts are only digits, from 0 to 1000000. Its form is checked before anything else.
+- A loss that's too large is told the level of each component that's short. Advice goes on by the old
+  levels until the operator types a loss that fits.
+- A loss may empty the canister, and the block still stays open.
+- `lost 0 0 0` doesn't bring the summary's `Lost besides` line.
+- A plant may have a color named `lost`. A line that begins with that word is a loss, unless it has two
+  words, which begin one of the plant's colors and one of its models. Then it's read as a body.
+
+### The plant file
+- An amount is only digits, and `#` starts a comment even inside a word. A comment may be in any
+  encoding, and a UTF-8 byte order mark at the start is ignored.
+- A body that wouldn't fit is reported alone: the first in the file's order, with one component.
+- A `change *` that no color would take, or a model's figures that every color replaces, needn't fit.
+
+### What's typed
 - A line that isn't understood is explained and asked for again. At a terminal, it doesn't affect
   the exit code.
-- Declining an override leaves the body waiting for another choice.
+- On plain lines, a yes is `y` or `yes`, and a no is `n`, `no` or a blank. Nothing else is understood.
 - An Enter that's too early leaves the body waiting. A choice that's named may be typed ahead.
-- In the line editor, a SIGQUIT from another program ends the shift as SIGTERM does.
-- A terminal that can't edit lines (`TERM=dumb`) gets plain ones. There Ctrl-C is a SIGINT and Ctrl-D
-  is the end of input, so either ends the shift at any prompt.
-- An output that goes to any terminal counts as the operator's screen. The console doesn't check
-  that it's the terminal that they're typing at.
 - A last piped line counts even if it has no line break. At a terminal, a line only counts at Enter.
+- Messages give `red sedan` as their example, or the first color and model if the plant has none.
+
+### Completion
+- A whole name wins over a longer one that begins with it, when it's entered, in Tab and in suggestions.
+  So `red` and Tab gives `red`, and `red` never suggests `red-pearl`.
+- Tab's lists, complaints and `help` have the names in the plant's order. Suggestions and Up put `red`
+  ahead of `red-pearl`, even after just `r`, and even if the file has it later.
 - Suggestions follow words in lower case, capitalized or in capitals, with one space between them.
   Tab completes any other spelling too.
 - Tab lists `summary`, `help`, `end` and `lost` after the colors, or among them if those are
   alphabetical. It puts a space after `lost`, and then offers models only if a color begins that way.
+- Up and Down go through all the colors and models, then their other spellings, and not through
+  earlier lines.
+
+### Terminals
 - In the line editor, Ctrl-R, Ctrl-S and Ctrl-\ do nothing. A key that's pressed while the console is
   printing waits for the next prompt, so Ctrl-C doesn't cut `help` short, and Ctrl-S doesn't pause it.
 - The line editor has the keyboard from the first line that's printed until just before the summary.
   It lets go at Ctrl-Z, for about 20 ms if there's no shell to go back to. A Ctrl-C then is a SIGINT.
 - While the line editor's screen is behind, keys that are typed after `end` may not reach the shell.
-- Up and Down go through all the colors and models, then their other spellings, and not through
-  earlier lines.
+- A terminal that can't edit lines (`TERM=dumb`) gets plain ones. There Ctrl-C is a SIGINT and Ctrl-D
+  is the end of input, so either ends the shift at any prompt.
+- An output that goes to any terminal counts as the operator's screen. The console doesn't check
+  that it's the terminal that they're typing at.
+- At a terminal, if both standard output and standard error are redirected, the console reads nothing,
+  says why, and exits with 2.
+
+### How a shift ends
+- At `End the shift?`, Enter, a no, Ctrl-C or Ctrl-D goes back to the shift.
+- The summary is also printed when the input ends or the terminal goes away, and when the input can't
+  be read (exit code 1). Neither these nor a signal asks first, and a waiting body isn't painted.
+- In the line editor, a SIGQUIT from another program ends the shift as SIGTERM does.
+- At a signal, text that the screen hasn't taken is dropped, and so are a pipe's mistakes that standard
+  error hasn't taken.
